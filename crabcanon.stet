@@ -2,3 +2,17 @@
 // played forwards and backwards at once.
 
 pub module
+
+import ./src/code
+import ./src/codeword
+import ./src/note
+
+pub type Note = note.Note
+pub type Pitch = note.Pitch
+pub type Ticks = note.Ticks
+
+pub type Codeword = codeword.Codeword
+pub type WordSize = codeword.WordSize
+
+pub type Code = code.Code
+pub type Clash = code.Clash

@@ -1,0 +1,80 @@
+// A code gives each of its notes a codeword.
+
+import ./codeword { Codeword, WordSize, begins_or_ends }
+import ./note { Note }
+
+pub type Code { pub readonly words: Map<Note, Codeword> }
+  claim is_two_way(@words)
+
+// No note's codeword begins or ends another note's.
+spec fn is_two_way(words: Map<Note, Codeword>) -> Bool {
+  every note, word in words {
+    every other, other_word in words { other == note or not begins_or_ends(other_word, word) }
+  }
+}
+
+// The codeword of `part` begins or ends the codeword of `whole`, or is the same.
+pub data Clash { part: Note, whole: Note }
+
+pub Clash is Shown {
+  fn text(self) -> Text {
+    "the codeword for {@part} begins or ends the one for {@whole}"
+  }
+}
+
+// Makes a code from codewords that you chose, or that you saved from another code's `words`.
+pub fn Code.from_words(take words: Map<Note, Codeword>) -> Code fails Clash {
+  claim succeeds == is_two_way(old words)
+  claim if succeeds { result.words == old words }
+
+  if find_clash(words) is some(clash) { fail clash }
+  Code { words }
+}
+
+fn find_clash(words: Map<Note, Codeword>) -> Clash? {
+  claim (result is none) == is_two_way(words)
+
+  var owners = Map<Codeword, Note>()
+  for note, word in words {
+    invariant every done, its_word in words { _rest.has(done) or owners.get(its_word) == done }
+    invariant every its_word, owner in owners {
+      not _rest.has(owner) and words.get(owner) == its_word
+    }
+
+    if owners.get(word) is some(part) { return Clash { part, whole: note } }
+    owners[word] = note
+  }
+
+  for whole, word in words {
+    invariant every done, its_word in words {
+      _rest.has(done)
+        or every part, _ in owners { part == its_word or not begins_or_ends(part, its_word) }
+    }
+
+    if owner_of_part(owners, word) is some(part) { return Clash { part, whole } }
+  }
+
+  none
+}
+
+// Returns a note whose codeword is shorter than `whole`, and begins or ends it.
+fn owner_of_part(owners: Map<Codeword, Note>, whole: Codeword) -> Note? {
+  claim if result is none {
+    every part, _ in owners { part.size == whole.size or not begins_or_ends(part, whole) }
+  }
+
+  claim if result is some(note) {
+    any part, owner in owners {
+      owner == note and part != whole and begins_or_ends(part, whole)
+    }
+  }
+
+  for size in 1..whole.size {
+    invariant every part, _ in owners { part.size >= size or not begins_or_ends(part, whole) }
+
+    if owners.get(whole.first(size)) is some(note) { return note }
+    if owners.get(whole.last(size)) is some(note) { return note }
+  }
+
+  none
+}

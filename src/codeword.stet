@@ -1,0 +1,32 @@
+// Codewords, and the rule that lets them be read from either end.
+
+// There are under 2^16 different notes, so this leaves rare ones room to make way for common ones.
+pub const max_word_size = 20
+
+pub type WordSize = u8 where 1 <= it <= max_word_size
+
+// A word of `size` bits. The highest of them comes first on a strip.
+pub data Codeword { bits: u32, size: WordSize } where bits < u32(1) << size
+
+pub Codeword is Shown {
+  fn text(self) -> Text { u64(@bits).to_radix(2, @size) }
+}
+
+// Whether `part` is the beginning or the end of `whole`, or all of it.
+pub spec fn begins_or_ends(part: Codeword, whole: Codeword) -> Bool {
+  part.size <= whole.size
+    and (part.bits == whole.bits >> (whole.size - part.size)
+      or part.bits == whole.bits % (u32(1) << part.size))
+}
+
+pub fn Codeword.first(self, size: WordSize) -> Codeword {
+  require size <= @size
+
+  Codeword { bits: @bits >> (@size - size), size }
+}
+
+pub fn Codeword.last(self, size: WordSize) -> Codeword {
+  require size <= @size
+
+  Codeword { bits: @bits % (u32(1) << size), size }
+}

@@ -1,0 +1,24 @@
+// What a tune is made of.
+
+// A MIDI note number. Middle C is 60, and each step is a semitone.
+pub type Pitch = u8 where it <= 127
+
+// How long a note lasts. The music box decides how long a tick is.
+pub type Ticks = u8 where it >= 1
+
+// A rest is a note with no pitch. The same pitch at two lengths is two different notes.
+pub data Note { pitch: Pitch?, ticks: Ticks }
+
+pub fn Note.tone(pitch: Pitch, ticks: Ticks) -> Note { Note { pitch, ticks } }
+
+pub fn Note.rest(ticks: Ticks) -> Note { Note { pitch: none, ticks } }
+
+const pitch_names: List<Text> = ["C", "C#", "D", "Eb", "E", "F", "F#", "G", "Ab", "A", "Bb", "B"]
+
+// Shows middle C for two ticks as "C4:2", and a rest as "rest:2".
+pub Note is Shown {
+  fn text(self) -> Text {
+    pitch = @pitch else return "rest:{@ticks}"
+    "{pitch_names[pitch % 12]}{Int(pitch) / 12 - 1}:{@ticks}"
+  }
+}

@@ -1,0 +1,32 @@
+import crabcanon { Clash, Code }
+import ./plain { SampleWord, is_two_way, note, text_of, words_of }
+
+test "a code keeps the words that it's given" {
+  code = Code.from_words(words_of(["0", "11", "101", "10000000000000000001"]))
+  expect code.words.map((_, word) => "{word}") == ["0", "11", "101", "10000000000000000001"]
+}
+
+test "a word may not begin another, end it or repeat it" {
+  (part, whole) = each(("01", "011"), ("01", "101"), ("01", "01"), ("1", "00000000000000000001"))
+  expect Code.from_words(words_of([part, whole])) fails Clash { .. }
+  expect Code.from_words(words_of([whole, part])) fails Clash { .. }
+}
+
+test "a clash names both notes" {
+  _ = Code.from_words(words_of(["101", "00", "01"])) catch clash {
+    expect clash == Clash { part: note(2), whole: note(0) }
+    expect "{clash}" == "the codeword for D-1:1 begins or ends the one for C-1:1"
+    return
+  }
+
+  expect false
+}
+
+test "words are refused exactly when a plain comparison finds a clash" (samples: List<SampleWord>) {
+  words = samples.map(sample => text_of(sample))
+  if is_two_way(words) {
+    expect Code.from_words(words_of(words)).words == words_of(words)
+  } else {
+    expect Code.from_words(words_of(words)) fails Clash { .. }
+  }
+}
