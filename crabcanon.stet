@@ -6,6 +6,7 @@ pub module
 import ./src/code
 import ./src/codeword
 import ./src/note
+import ./src/strip
 
 pub type Note = note.Note
 pub type Pitch = note.Pitch
@@ -16,3 +17,7 @@ pub type WordSize = codeword.WordSize
 
 pub type Code = code.Code
 pub type Clash = code.Clash
+pub type UnknownNote = code.UnknownNote
+
+pub type Strip = strip.Strip
+pub type WrongSize = strip.WrongSize

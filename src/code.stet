@@ -1,9 +1,13 @@
 // A code gives each of its notes a codeword.
 
 import ./codeword { Codeword, WordSize, begins_or_ends }
-import ./note { Note }
+import ./note { Note, note_slots }
+import ./strip { Strip, Writer }
 
-pub type Code { pub readonly words: Map<Note, Codeword> }
+pub type Code {
+  pub readonly words: Map<Note, Codeword>,
+  by_slot: List<Codeword?>,  // The same words, for packing without hashing.
+} where by_slot.size == note_slots
   claim is_two_way(@words)
 
 // No note's codeword begins or ends another note's.
@@ -28,7 +32,35 @@ pub fn Code.from_words(take words: Map<Note, Codeword>) -> Code fails Clash {
   claim if succeeds { result.words == old words }
 
   if find_clash(words) is some(clash) { fail clash }
-  Code { words }
+
+  var by_slot = List<Codeword?>.filled(note_slots, none)
+  for note, word in words { by_slot[note.slot()] = word }
+  Code { words, by_slot }
+}
+
+// The code has no word for the note at this index of the tune.
+pub data UnknownNote { note: Note, index: Size }
+
+pub UnknownNote is Shown {
+  fn text(self) -> Text {
+    "the code has no word for {@note}, at index {@index} of the tune"
+  }
+}
+
+// Writes the tune's codewords one after another, with nothing between them or around them.
+pub fn Code.pack(self, tune: [Note]) -> Strip fails UnknownNote {
+  var bit_count = 0
+  for index, note in tune {
+    word = @by_slot[note.slot()] else fail UnknownNote { note, index }
+    bit_count += word.size
+  }
+
+  var writer = Writer(bit_count)
+  for note in tune {
+    writer.add(@by_slot[note.slot()] else panic("every note was found above"))
+  }
+
+  writer.finish()
 }
 
 fn find_clash(words: Map<Note, Codeword>) -> Clash? {

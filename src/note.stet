@@ -13,6 +13,11 @@ pub fn Note.tone(pitch: Pitch, ticks: Ticks) -> Note { Note { pitch, ticks } }
 
 pub fn Note.rest(ticks: Ticks) -> Note { Note { pitch: none, ticks } }
 
+// Every note has its own slot in a table of this size.
+pub const note_slots = 129 * 256
+
+pub inline fn Note.slot(self) -> Int { Int(@pitch else 128) * 256 + @ticks }
+
 const pitch_names: List<Text> = ["C", "C#", "D", "Eb", "E", "F", "F#", "G", "Ab", "A", "Bb", "B"]
 
 // Shows middle C for two ticks as "C4:2", and a rest as "rest:2".

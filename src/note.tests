@@ -2,3 +2,8 @@ test "a note is shown by its name, its octave and its length" {
   expect "{Note.tone(60, 2)} {Note.rest(4)}" == "C4:2 rest:4"
   expect "{Note.tone(0, 1)} {Note.tone(70, 3)} {Note.tone(127, 255)}" == "C-1:1 Bb4:3 G9:255"
 }
+
+test "no two notes share a slot" (a: Note, b: Note) {
+  expect 0 <= a.slot() < note_slots
+  expect (a.slot() == b.slot()) == (a == b)
+}

@@ -1,7 +1,7 @@
 // A slow and obvious version of the package for the tests to compare with. Bits are written out as
 // text, such as "1001".
 
-import crabcanon { Codeword, Note }
+import crabcanon { Codeword, Note, Strip }
 
 // The tests' notes are numbered from 0.
 pub fn note(number: Int) -> Note {
@@ -35,4 +35,26 @@ pub type SampleWord = List<Bool> where 1 <= it.size <= 20
 
 pub fn text_of(bits: [Bool]) -> Text {
   bits.map(bit => Text(if bit { "1" } else { "0" })).join("")
+}
+
+// Keeps each sample that doesn't clash with one that was kept before it.
+pub fn two_way_words(samples: [SampleWord]) -> List<Text> {
+  var words = List<Text>()
+  for sample in samples {
+    words.push(text_of(sample))
+    if not is_two_way(words) { _ = words.pop() }
+  }
+
+  words
+}
+
+// The rest of the last byte is taken from `padding`.
+pub fn strip_of(bits: Str, padding: u8 = 0) -> Strip {
+  var bytes = List.filled((bits.size + 7) / 8, padding)
+  for at, bit in bits.bytes {
+    mask = u8(0x80) >> (at % 8)
+    if bit == '1' { bytes[at / 8] |= mask } else { bytes[at / 8] &= ~mask }
+  }
+
+  Strip.from_bytes(bytes, bits.size)
 }

@@ -1,0 +1,36 @@
+import crabcanon { Code, Strip, UnknownNote, WrongSize }
+import ./plain { SampleWord, note, strip_of, two_way_words, words_of }
+
+test "the format, worked by hand" {
+  code = Code.from_words(words_of(["0", "11", "101"]))
+  strip = code.pack([note(2), note(0), note(1), note(2), note(1)])
+  expect strip.bytes == [0b101_0_11_10, 0b1_11_00000] and strip.bit_count == 11
+}
+
+test "an empty tune takes no bytes" {
+  strip = Code.from_words(words_of([])).pack([])
+  expect strip.bytes.is_empty() and strip.bit_count == 0
+}
+
+test "a strip is its notes' words, one after another" (samples: List<SampleWord>, picks: List<u8>) {
+  words = two_way_words(samples)
+  if words.is_empty() { return }
+
+  numbers = picks.map(pick => Int(pick) % words.size)
+  strip = Code.from_words(words_of(words)).pack(numbers.map(number => note(number)))
+  expected = strip_of(numbers.map(number => words[number]).join(""))
+  expect strip.bytes == expected.bytes and strip.bit_count == expected.bit_count
+}
+
+test "the first note that has no word is reported" {
+  code = Code.from_words(words_of(["0", "11"]))
+  expect code.pack([note(1), note(128), note(2)]) fails UnknownNote { index: 1, .. }
+  expect "{UnknownNote { note: note(128), index: 1 }}"
+    == "the code has no word for rest:1, at index 1 of the tune"
+}
+
+test "a saved strip needs just enough bytes for its bits" {
+  expect Strip.from_bytes([0, 0], each(9, 16)) succeeds
+  expect Strip.from_bytes([0, 0], each(0, 8, 17, 1 << 56)) fails WrongSize { byte_count: 2, .. }
+  expect "{WrongSize { byte_count: 2, bit_count: 8 }}" == "a strip of 8 bits takes 1 byte, not 2"
+}
