@@ -5,6 +5,7 @@ pub module
 
 import ./src/code
 import ./src/codeword
+import ./src/head
 import ./src/note
 import ./src/strip
 
@@ -21,3 +22,6 @@ pub type UnknownNote = code.UnknownNote
 
 pub type Strip = strip.Strip
 pub type WrongSize = strip.WrongSize
+
+pub type ForwardHead = head.ForwardHead
+pub type NoCodeword = head.NoCodeword

@@ -1,12 +1,14 @@
 // A code gives each of its notes a codeword.
 
 import ./codeword { Codeword, WordSize, begins_or_ends }
+import ./lookup { Lookup }
 import ./note { Note, note_slots }
 import ./strip { Strip, Writer }
 
 pub type Code {
   pub readonly words: Map<Note, Codeword>,
   by_slot: List<Codeword?>,  // The same words, for packing without hashing.
+  internal readonly forward: Lookup,
 } where by_slot.size == note_slots
   claim is_two_way(@words)
 
@@ -35,7 +37,8 @@ pub fn Code.from_words(take words: Map<Note, Codeword>) -> Code fails Clash {
 
   var by_slot = List<Codeword?>.filled(note_slots, none)
   for note, word in words { by_slot[note.slot()] = word }
-  Code { words, by_slot }
+  forward = Lookup(words)
+  Code { words, by_slot, forward }
 }
 
 // The code has no word for the note at this index of the tune.

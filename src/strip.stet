@@ -1,6 +1,7 @@
 // A strip of bits, which may end partway through a byte.
 
-import ./codeword { Codeword }
+import hint
+import ./codeword { Codeword, Window, max_word_size }
 
 // Each byte is filled from its highest bit down. Any bits that are left over in the last byte
 // aren't part of the strip.
@@ -24,6 +25,25 @@ pub fn Strip.from_bytes(take bytes: List<u8>, bit_count: Size) -> Strip fails Wr
 
   if bytes.size != (bit_count + 7) / 8 { fail WrongSize { byte_count: bytes.size, bit_count } }
   Strip { bytes, bit_count }
+}
+
+// Returns the bits that follow the position, with zeros in place of any that are off the strip.
+internal inline fn Strip.window_after(self, position: Size) -> Window {
+  if position > @bit_count - 32 { return @window_near_edge(position) }
+  (@bytes.load_be32(position / 8) <<% (position % 8)) >> (32 - max_word_size)
+}
+
+// Reads a window one bit at a time, where a 32-bit load might reach off the strip.
+fn Strip.window_near_edge(self, start: Int) -> Window {
+  hint.no_inline()
+
+  var window = u32(0)
+  for at in start..start + max_word_size {
+    bit = if 0 <= at < @bit_count { (@bytes[at / 8] >> (7 - at % 8)) & 1 } else { 0 }
+    window = 2 * window + bit
+  }
+
+  window
 }
 
 // Fills a strip whose length is known in advance.

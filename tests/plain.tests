@@ -58,3 +58,18 @@ pub fn strip_of(bits: Str, padding: u8 = 0) -> Strip {
 
   Strip.from_bytes(bytes, bits.size)
 }
+
+// The notes that a head plays, and the position at which it then reports an error, if it does.
+pub data Playing { notes: List<Note>, stuck_at: Int? = none }
+
+pub fn play_forward(words: [Text], bits: Str) -> Playing {
+  var notes = List<Note>(), at = 0
+  while at < bits.size {
+    number = words.find_where(word => bits[at..].starts_with(word))
+      else return Playing { notes, stuck_at: at }
+    notes.push(note(number))
+    at += words[number].size
+  }
+
+  Playing { notes }
+}

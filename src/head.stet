@@ -1,0 +1,37 @@
+// The read heads. Each borrows a code and a strip, and has only a position of its own, which is the
+// number of bits between it and the start of the strip.
+
+import ./code { Code }
+import ./note { Note }
+import ./strip { Strip }
+
+// The bits in front of a head at this position form no codeword, or the strip ends inside one.
+pub data NoCodeword { position: Size }
+
+pub NoCodeword is Shown {
+  fn text(self) -> Text { "the head found no codeword at bit {@position}" }
+}
+
+// Plays a strip from its first note to its last.
+pub type ForwardHead { code: read Code, strip: read Strip, pub readonly position: Size }
+  where position <= strip.bit_count
+
+pub fn ForwardHead.new(code: Code, strip: Strip) -> ForwardHead {
+  ForwardHead { code, strip, position: 0 }
+}
+
+pub ForwardHead is Iterator {
+  // Returns none at the end of the strip. If it fails, the head stays where it was.
+  inline fn next(edit self) -> Note? fails NoCodeword {
+    bits_left = @strip.bit_count - @position
+    if bits_left == 0 { return none }
+
+    window = @strip.window_after(@position)
+    if @code.forward.find(window) is some(found) and found.size <= bits_left {
+      @position += found.size
+      return found.note
+    }
+
+    fail NoCodeword { position: @position }
+  }
+}

@@ -1,0 +1,105 @@
+import crabcanon { Code, ForwardHead, NoCodeword, Note, Strip }
+import ./plain { Playing, SampleWord, note, strip_of, text_of, two_way_words, words_of }
+
+fn play_forward(code: Code, strip: Strip) -> Playing {
+  var notes = List<Note>()
+  {
+    for played in ForwardHead(code, strip) { notes.push(played) }
+  } catch error {
+    return Playing { notes, stuck_at: error.position }
+  }
+
+  Playing { notes }
+}
+
+fn expect_plain_answers(words: [Text], bits: Str, padding: u8) {
+  code = Code.from_words(words_of(words))
+  strip = strip_of(bits, padding)
+  expect play_forward(code, strip) == plain.play_forward(words, bits)
+}
+
+// 0, 11, 101, 1001 and so on, which makes one word of each size.
+fn ladder() -> List<Text> {
+  List.filled_by(20, i => if i == 0 { "0" } else { "1{"0".repeat(i - 1)}1" })
+}
+
+test "a head plays the notes that were packed" (samples: List<SampleWord>, picks: List<u8>) {
+  words = two_way_words(samples)
+  if words.is_empty() { return }
+
+  code = Code.from_words(words_of(words))
+  tune = picks.map(pick => note(Int(pick) % words.size))
+  strip = code.pack(tune)
+  expect ForwardHead(code, strip).list() == tune
+}
+
+test "a word of every size, at every distance from each end" {
+  code = Code.from_words(words_of(ladder()))
+  for number in 0..20 {
+    for before in 0..42 {
+      for after in 0..42 {
+        tune = List.filled(before, note(0)) + [note(number)] + List.filled(after, note(0))
+        strip = code.pack(tune)
+        expect ForwardHead(code, strip).list() == tune
+      }
+    }
+  }
+}
+
+test "the rest of the last byte is never played" {
+  // Zeros there would be more notes, and ones would finish the last word.
+  code = Code.from_words(words_of(["0", "11"]))
+  padding = u8(each(0x00, 0xff))
+  expect play_forward(code, strip_of("110", padding)) == Playing { notes: [note(1), note(0)] }
+  expect play_forward(code, strip_of("01", padding)) == Playing { notes: [note(0)], stuck_at: 1 }
+}
+
+test "a head stays where it is after an error, and at the end" {
+  code = Code.from_words(words_of(["0", "11"]))
+  damaged = strip_of("1110")
+  var stuck = ForwardHead(code, damaged)
+  expect stuck.next() == note(1)
+  for _ in 0..2 { expect stuck.next() fails NoCodeword { position: 2 } }
+  expect "{NoCodeword { position: 2 }}" == "the head found no codeword at bit 2"
+
+  empty = strip_of("")
+  var finished = ForwardHead(code, empty)
+  for _ in 0..2 { expect finished.next() is none and finished.position == 0 }
+}
+
+// A cut word ends early, and a headless one starts late.
+type Piece = word(u8) | cut(u8, u8) | headless(u8, u8) | noise(List<Bool>)
+
+test "damage gives the plain answers" (
+  samples: List<SampleWord>,
+  pieces: List<Piece>,
+  padding: u8,
+) {
+  words = two_way_words(samples)
+  if words.is_empty() { return }
+
+  var bits = ""
+  for piece in pieces {
+    match piece {
+      :word(pick) => bits.add(words[Int(pick) % words.size])
+      :cut(pick, size) => bits.add(words[Int(pick) % words.size].first_bytes(size % 20))
+      :headless(pick, size) => bits.add(words[Int(pick) % words.size].last_bytes(size % 20))
+      :noise(noise) => bits.add(text_of(noise))
+    }
+  }
+
+  expect_plain_answers(words, bits, padding)
+}
+
+test "any one flipped bit, and any cut, gives the plain answers" {
+  words = ladder()
+  bits = words.join("")
+  for at in 0..bits.size {
+    flipped = if bits[at] == '0' { "1" } else { "0" }
+    expect_plain_answers(words, "{bits[..at]}{flipped}{bits[at + 1..]}", 0x55)
+    expect_plain_answers(words, bits[..at], 0xff)
+    expect_plain_answers(words, bits[at..], 0x00)
+  }
+}
+
+test "a code with no words can't play any bits" { expect_plain_answers([], each("", "0", "1"), 0) }
