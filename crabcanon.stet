@@ -24,4 +24,5 @@ pub type Strip = strip.Strip
 pub type WrongSize = strip.WrongSize
 
 pub type ForwardHead = head.ForwardHead
+pub type BackwardHead = head.BackwardHead
 pub type NoCodeword = head.NoCodeword

@@ -9,6 +9,7 @@ pub type Code {
   pub readonly words: Map<Note, Codeword>,
   by_slot: List<Codeword?>,  // The same words, for packing without hashing.
   internal readonly forward: Lookup,
+  internal readonly backward: Lookup,
 } where by_slot.size == note_slots
   claim is_two_way(@words)
 
@@ -37,8 +38,9 @@ pub fn Code.from_words(take words: Map<Note, Codeword>) -> Code fails Clash {
 
   var by_slot = List<Codeword?>.filled(note_slots, none)
   for note, word in words { by_slot[note.slot()] = word }
-  forward = Lookup(words)
-  Code { words, by_slot, forward }
+  forward = Lookup(words, :forward)
+  backward = Lookup(words, :backward)
+  Code { words, by_slot, forward, backward }
 }
 
 // The code has no word for the note at this index of the tune.

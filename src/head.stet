@@ -5,7 +5,7 @@ import ./code { Code }
 import ./note { Note }
 import ./strip { Strip }
 
-// The bits in front of a head at this position form no codeword, or the strip ends inside one.
+// The bits in front of a head at this position form no codeword, or the strip runs out inside one.
 pub data NoCodeword { position: Size }
 
 pub NoCodeword is Shown {
@@ -27,8 +27,31 @@ pub ForwardHead is Iterator {
     if bits_left == 0 { return none }
 
     window = @strip.window_after(@position)
-    if @code.forward.find(window) is some(found) and found.size <= bits_left {
+    if @code.forward.find(window, :forward) is some(found) and found.size <= bits_left {
       @position += found.size
+      return found.note
+    }
+
+    fail NoCodeword { position: @position }
+  }
+}
+
+// Plays a strip from its last note to its first.
+pub type BackwardHead { code: read Code, strip: read Strip, pub readonly position: Size }
+  where position <= strip.bit_count
+
+pub fn BackwardHead.new(code: Code, strip: Strip) -> BackwardHead {
+  BackwardHead { code, strip, position: strip.bit_count }
+}
+
+pub BackwardHead is Iterator {
+  // Returns none at the start of the strip. If it fails, the head stays where it was.
+  inline fn next(edit self) -> Note? fails NoCodeword {
+    if @position == 0 { return none }
+
+    window = @strip.window_before(@position)
+    if @code.backward.find(window, :backward) is some(found) and found.size <= @position {
+      @position -= found.size
       return found.note
     }
 

@@ -33,6 +33,15 @@ internal inline fn Strip.window_after(self, position: Size) -> Window {
   (@bytes.load_be32(position / 8) <<% (position % 8)) >> (32 - max_word_size)
 }
 
+// Returns the bits that precede the position, with zeros in place of any that are off the strip.
+internal inline fn Strip.window_before(self, position: Size) -> Window {
+  require position <= @bit_count
+
+  if position < 32 { return @window_near_edge(position - max_word_size) }
+  last_bit = position - 1
+  (@bytes.load_be32(last_bit / 8 - 3) >> (7 - last_bit % 8)) % (1 << max_word_size)
+}
+
 // Reads a window one bit at a time, where a 32-bit load might reach off the strip.
 fn Strip.window_near_edge(self, start: Int) -> Window {
   hint.no_inline()

@@ -1,4 +1,4 @@
-import crabcanon { Code, ForwardHead, NoCodeword, Note, Strip }
+import crabcanon { BackwardHead, Code, ForwardHead, NoCodeword, Note, Strip }
 import ./plain { Playing, SampleWord, note, strip_of, text_of, two_way_words, words_of }
 
 fn play_forward(code: Code, strip: Strip) -> Playing {
@@ -12,10 +12,22 @@ fn play_forward(code: Code, strip: Strip) -> Playing {
   Playing { notes }
 }
 
+fn play_backward(code: Code, strip: Strip) -> Playing {
+  var notes = List<Note>()
+  {
+    for played in BackwardHead(code, strip) { notes.push(played) }
+  } catch error {
+    return Playing { notes, stuck_at: error.position }
+  }
+
+  Playing { notes }
+}
+
 fn expect_plain_answers(words: [Text], bits: Str, padding: u8) {
   code = Code.from_words(words_of(words))
   strip = strip_of(bits, padding)
   expect play_forward(code, strip) == plain.play_forward(words, bits)
+  expect play_backward(code, strip) == plain.play_backward(words, bits)
 }
 
 // 0, 11, 101, 1001 and so on, which makes one word of each size.
@@ -23,7 +35,7 @@ fn ladder() -> List<Text> {
   List.filled_by(20, i => if i == 0 { "0" } else { "1{"0".repeat(i - 1)}1" })
 }
 
-test "a head plays the notes that were packed" (samples: List<SampleWord>, picks: List<u8>) {
+test "both heads play the notes that were packed" (samples: List<SampleWord>, picks: List<u8>) {
   words = two_way_words(samples)
   if words.is_empty() { return }
 
@@ -31,6 +43,7 @@ test "a head plays the notes that were packed" (samples: List<SampleWord>, picks
   tune = picks.map(pick => note(Int(pick) % words.size))
   strip = code.pack(tune)
   expect ForwardHead(code, strip).list() == tune
+  expect BackwardHead(code, strip).list() == tune.reversed()
 }
 
 test "a word of every size, at every distance from each end" {
@@ -41,6 +54,7 @@ test "a word of every size, at every distance from each end" {
         tune = List.filled(before, note(0)) + [note(number)] + List.filled(after, note(0))
         strip = code.pack(tune)
         expect ForwardHead(code, strip).list() == tune
+        expect BackwardHead(code, strip).list() == tune.reversed()
       }
     }
   }
@@ -52,6 +66,26 @@ test "the rest of the last byte is never played" {
   padding = u8(each(0x00, 0xff))
   expect play_forward(code, strip_of("110", padding)) == Playing { notes: [note(1), note(0)] }
   expect play_forward(code, strip_of("01", padding)) == Playing { notes: [note(0)], stuck_at: 1 }
+  expect play_backward(code, strip_of("110", padding)) == Playing { notes: [note(0), note(1)] }
+  expect play_backward(code, strip_of("01", padding)) == Playing { notes: [], stuck_at: 2 }
+}
+
+test "the backward head doesn't make up bits before the start" {
+  code = Code.from_words(words_of(["00", "11"]))
+  strip = strip_of(each("011", "111"))
+  expect play_backward(code, strip) == Playing { notes: [note(1)], stuck_at: 1 }
+}
+
+test "two heads share a strip, and pass each other" {
+  code = Code.from_words(words_of(["0", "11", "101"]))
+  strip = code.pack([note(0), note(1), note(2)])
+  var lead = ForwardHead(code, strip), crab = BackwardHead(code, strip)
+  expect lead.next() == note(0) and crab.next() == note(2)
+  expect lead.position == 1 and crab.position == 3
+  expect lead.next() == note(1) and crab.next() == note(1)
+  expect lead.position == 3 and crab.position == 1
+  expect lead.next() == note(2) and crab.next() == note(0)
+  expect lead.next() is none and crab.next() is none
 }
 
 test "a head stays where it is after an error, and at the end" {
@@ -60,6 +94,9 @@ test "a head stays where it is after an error, and at the end" {
   var stuck = ForwardHead(code, damaged)
   expect stuck.next() == note(1)
   for _ in 0..2 { expect stuck.next() fails NoCodeword { position: 2 } }
+  var crab = BackwardHead(code, damaged)
+  expect crab.next() == note(0) and crab.next() == note(1)
+  for _ in 0..2 { expect crab.next() fails NoCodeword { position: 1 } }
   expect "{NoCodeword { position: 2 }}" == "the head found no codeword at bit 2"
 
   empty = strip_of("")

@@ -73,3 +73,15 @@ pub fn play_forward(words: [Text], bits: Str) -> Playing {
 
   Playing { notes }
 }
+
+pub fn play_backward(words: [Text], bits: Str) -> Playing {
+  var notes = List<Note>(), at = bits.size
+  while at > 0 {
+    number = words.find_where(word => bits[..at].ends_with(word))
+      else return Playing { notes, stuck_at: at }
+    notes.push(note(number))
+    at -= words[number].size
+  }
+
+  Playing { notes }
+}
