@@ -1,5 +1,6 @@
 // A code gives each of its notes a codeword.
 
+import ./choose { choose_words }
 import ./codeword { Codeword, WordSize, begins_or_ends }
 import ./lookup { Lookup }
 import ./note { Note, note_slots }
@@ -18,6 +19,30 @@ spec fn is_two_way(words: Map<Note, Codeword>) -> Bool {
   every note, word in words {
     every other, other_word in words { other == note or not begins_or_ends(other_word, word) }
   }
+}
+
+// Builds a code for the notes that are in a tune.
+pub fn Code.for_tune(tune: [Note]) -> Code {
+  var tallies = List.filled(note_slots, 0), notes = List<Note>()
+  for note in tune {
+    edit tally = tallies[note.slot()]
+    if tally == 0 { notes.push(note) }
+    tally += 1
+  }
+
+  Code.from_counts(Map<Note, Size>.of(notes, note => (note, tallies[note.slot()])))
+}
+
+// Builds a code from how often each note occurs. A note whose count is 0 gets a word too. The order
+// of the counts makes no difference, and the code's `words` list the commonest note first.
+pub fn Code.from_counts(counts: Map<Note, Size>) -> Code {
+  var ranked = counts.entry_list()
+  ranked.sort_by(entry => (-entry.value, entry.key.slot()))
+  chosen = choose_words(ranked.map(entry => entry.value))
+
+  var words = Map<Note, Codeword>()
+  for rank, entry in ranked { words[entry.key] = chosen[rank] }
+  Code.from_words(words) catch clash { panic("only free words were chosen, but {clash}") }
 }
 
 // The codeword of `part` begins or ends the codeword of `whole`, or is the same.

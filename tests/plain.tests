@@ -85,3 +85,14 @@ pub fn play_backward(words: [Text], bits: Str) -> Playing {
 
   Playing { notes }
 }
+
+// The bits that Huffman's code takes, which is the least that any code can, even a one-way one.
+pub fn huffman_size(counts: [Size]) -> i128 {
+  var trees = Heap.of(counts.map(count => i128(count)), (a, b) => a < b), bits = i128(0)
+  while trees.pop((a, b) => a < b) is some(first) and trees.pop((a, b) => a < b) is some(second) {
+    bits += first + second
+    trees.push(first + second, (a, b) => a < b)
+  }
+
+  bits
+}
