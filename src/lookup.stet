@@ -1,28 +1,34 @@
 // Finds the codeword that's under a head, in at most two steps.
 //
-// The 12 bits that are nearest to the head pick a slot in the first table. For a longer word, that
-// slot leads to a second table, in which the other 8 bits of the window pick one.
+// The 12 bits that are nearest to the head pick a slot in the near table. For a longer word, that
+// slot leads to a far table, in which the next few bits pick one. Each far table is only as wide as
+// its longest word needs, so that even a large code mostly stays in the processor's cache.
 
 import ./codeword { Codeword, Window, WordSize, max_word_size }
 import ./note { Note }
 
 const near_size = 12
-const far_size = max_word_size - near_size
+const max_far_size = max_word_size - near_size
+
+type FarSize = u8 where 1 <= it <= max_far_size
 
 pub type Direction = forward | backward
 
 pub data Found { note: Note, size: WordSize }
 
-type Slot = empty | word(Found) | longer(u16)
+type Slot = empty | word(Found) | longer(start: u32, width: FarSize)
 
-pub type Lookup { near: List<Slot>, far: List<[Found?; 1 << far_size]> }
-  where near.size == 1 << near_size
+// The far tables lie end to end in one list.
+pub type Lookup { near: List<Slot>, far: List<Found?> } where near.size == 1 << near_size
 
 // No word may begin or end another, or one would take the other's slots.
 pub fn Lookup.new(words: Map<Note, Codeword>, direction: Direction) -> Lookup {
-  var near = List.filled(1 << near_size, Slot.empty), far = List<[Found?; 1 << far_size]>()
-  for note, word in words {
-    found = Found { note, size: word.size }
+  var near = List.filled(1 << near_size, Slot.empty), far = List<Found?>()
+
+  // The longest words go first, so the word that starts a far table makes it wide enough.
+  for entry in words.entry_list().sorted_by(entry => -Int(entry.value.size)) {
+    word = entry.value
+    found = Found { note: entry.key, size: word.size }
     if word.size <= near_size {
       fill(edit near, near_size, direction, word, Slot.word(found))
       continue
@@ -33,13 +39,13 @@ pub fn Lookup.new(words: Map<Note, Codeword>, direction: Direction) -> Lookup {
       :backward => (word.last(near_size).bits, word.first(word.size - near_size))
     }
 
-    if near[near_bits] is not :longer(_) {
-      near[near_bits] = :longer(u16(far.size))
-      far.push([none; 1 << far_size])
+    if near[near_bits] is not :longer(_, _) {
+      near[near_bits] = :longer(u32(far.size), far_part.size)
+      far.grow_by(1 << far_part.size, none)
     }
 
-    :longer(table) = near[near_bits] else panic("the slot was just set")
-    fill(edit far[table], far_size, direction, far_part, some(found))
+    :longer(start, width) = near[near_bits] else panic("the slot was just set")
+    fill(edit far[start..Int(start) + (1 << width)], width, direction, far_part, some(found))
   }
 
   Lookup { near, far }
@@ -69,14 +75,21 @@ fn fill<T: Plain>(
 // Returns the note whose codeword begins the window, or going backward, ends it. The direction has
 // to be the one that the tables were made for. It's passed in so that it costs nothing at run time.
 pub inline fn Lookup.find(self, window: Window, direction: Direction) -> Found? {
-  (near_bits, far_bits) = match direction {
-    :forward => (window >> far_size, window % (1 << far_size))
+  (near_bits, other_bits) = match direction {
+    :forward => (window >> max_far_size, window % (1 << max_far_size))
     :backward => (window % (1 << near_size), window >> near_size)
   }
 
   match @near[near_bits] {
     :word(found) => found
-    :longer(table) => @far[table][far_bits]
+    :longer(start, width) => {
+      far_bits = match direction {
+        :forward => other_bits >> (max_far_size - width)
+        :backward => other_bits & ((u32(1) << width) - 1)
+      }
+
+      @far[Int(start) + far_bits]
+    }
     :empty => none
   }
 }
