@@ -20,6 +20,14 @@ pub fn ForwardHead.new(code: Code, strip: Strip) -> ForwardHead {
   ForwardHead { code, strip, position: 0 }
 }
 
+// Carries on from a position that either kind of head had on this strip. From any other position,
+// the head may start inside a word, and play notes that weren't written.
+pub fn ForwardHead.at(code: Code, strip: Strip, position: Size) -> ForwardHead {
+  require position <= strip.bit_count
+
+  ForwardHead { code, strip, position }
+}
+
 pub ForwardHead is Iterator {
   // Returns none at the end of the strip. If it fails, the head stays where it was.
   inline fn next(edit self) -> Note? fails NoCodeword {
@@ -42,6 +50,13 @@ pub type BackwardHead { code: read Code, strip: read Strip, pub readonly positio
 
 pub fn BackwardHead.new(code: Code, strip: Strip) -> BackwardHead {
   BackwardHead { code, strip, position: strip.bit_count }
+}
+
+// Carries on from a position, as ForwardHead.at does.
+pub fn BackwardHead.at(code: Code, strip: Strip, position: Size) -> BackwardHead {
+  require position <= strip.bit_count
+
+  BackwardHead { code, strip, position }
 }
 
 pub BackwardHead is Iterator {

@@ -88,6 +88,18 @@ test "two heads share a strip, and pass each other" {
   expect lead.next() is none and crab.next() is none
 }
 
+test "a head can carry on from another's position, or turn back" {
+  code = Code.from_words(words_of(ladder()))
+  tune = List.filled_by(20, number => note(number))
+  strip = code.pack(tune)
+  var lead = ForwardHead(code, strip)
+  for played in 0..=tune.size {
+    expect ForwardHead.at(code, strip, lead.position).list() == tune[played..]
+    expect BackwardHead.at(code, strip, lead.position).list() == tune[..played].reversed()
+    _ = lead.next()
+  }
+}
+
 test "a head stays where it is after an error, and at the end" {
   code = Code.from_words(words_of(["0", "11"]))
   damaged = strip_of("1110")
