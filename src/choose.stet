@@ -14,6 +14,7 @@ const generosities: List<u8> = [4, 6, 8, 9, 10, 11, 12, 13, 14, 16, 20]
 // Returns a word for each count, shortest first. The counts have to be in order, largest first.
 pub fn choose_words(counts: [Size]) -> List<Codeword> {
   require counts.size <= 1 << max_word_size
+  claim result.size == counts.size and is_shortest_first(result)
 
   // With no generosity, every word has the same size, which is the least that has enough of them.
   var best = hand_out(counts, 0) else panic("words of one size never clash")
@@ -25,8 +26,16 @@ pub fn choose_words(counts: [Size]) -> List<Codeword> {
   best
 }
 
+pub spec fn is_shortest_first(words: [Codeword]) -> Bool {
+  every i in 0..words.size {
+    every j in 0..i { words[j].size <= words[i].size }
+  }
+}
+
 // Returns none if the words run out.
 fn hand_out(counts: [Size], generosity: u8) -> List<Codeword>? {
+  claim if result is some(all) { all.size == counts.size and is_shortest_first(all) }
+
   total = counts.sum(count => i128(count))
   var words = List<Codeword>(), free = FreeWords(), clear_starts = 1 << max_word_size
   for size in 1..=max_word_size {

@@ -36,12 +36,24 @@ pub fn Code.for_tune(tune: [Note]) -> Code {
 // Builds a code from how often each note occurs. A note whose count is 0 gets a word too. The order
 // of the counts makes no difference, and the code's `words` list the commonest note first.
 pub fn Code.from_counts(counts: Map<Note, Size>) -> Code {
+  claim every note, _ in counts { result.words.has(note) }
+  claim every note, count in counts {
+    every other, other_count in counts {
+      count <= other_count or result.words[note].size <= result.words[other].size
+    }
+  }
+
   var ranked = counts.entry_list()
   ranked.sort_by(entry => (-entry.value, entry.key.slot()))
   chosen = choose_words(ranked.map(entry => entry.value))
 
   var words = Map<Note, Codeword>()
-  for rank, entry in ranked { words[entry.key] = chosen[rank] }
+  for rank, entry in ranked {
+    invariant every i in 0..rank { words.get(ranked[i].key) == chosen[i] }
+
+    words[entry.key] = chosen[rank]
+  }
+
   Code.from_words(words) catch clash { panic("only free words were chosen, but {clash}") }
 }
 
@@ -57,7 +69,7 @@ pub Clash is Shown {
 // Makes a code from codewords that you chose, or that you saved from another code's `words`.
 pub fn Code.from_words(take words: Map<Note, Codeword>) -> Code fails Clash {
   claim succeeds == is_two_way(old words)
-  claim if succeeds { result.words == old words }
+  claim if succeeds { identical(result.words, old words) }
 
   if find_clash(words) is some(clash) { fail clash }
 

@@ -31,6 +31,16 @@ pub fn ForwardHead.at(code: Code, strip: Strip, position: Size) -> ForwardHead {
 pub ForwardHead is Iterator {
   // Returns none at the end of the strip. If it fails, the head stays where it was.
   inline fn next(edit self) -> Note? fails NoCodeword {
+    claim never panics
+    claim never allocates
+    claim terminates
+    claim (succeeds and result is none) == (old @position == @strip.bit_count)
+    claim if succeeds and result is not none {
+      @position > old @position
+    } else {
+      @position == old @position
+    }
+
     bits_left = @strip.bit_count - @position
     if bits_left == 0 { return none }
 
@@ -62,6 +72,16 @@ pub fn BackwardHead.at(code: Code, strip: Strip, position: Size) -> BackwardHead
 pub BackwardHead is Iterator {
   // Returns none at the start of the strip. If it fails, the head stays where it was.
   inline fn next(edit self) -> Note? fails NoCodeword {
+    claim never panics
+    claim never allocates
+    claim terminates
+    claim (succeeds and result is none) == (old @position == 0)
+    claim if succeeds and result is not none {
+      @position < old @position
+    } else {
+      @position == old @position
+    }
+
     if @position == 0 { return none }
 
     window = @strip.window_before(@position)

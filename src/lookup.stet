@@ -20,6 +20,11 @@ type Slot = empty | word(Found) | longer(start: u32, width: FarSize)
 
 // The far tables lie end to end in one list.
 pub type Lookup { near: List<Slot>, far: List<Found?> } where near.size == 1 << near_size
+  claim every slot in @near { slot.fits(@far.size) }
+
+spec fn Slot.fits(self, far_size: Int) -> Bool {
+  if self is :longer(start, width) { start + (1 << width) <= far_size } else { true }
+}
 
 // No word may begin or end another, or one would take the other's slots.
 pub fn Lookup.new(words: Map<Note, Codeword>, direction: Direction) -> Lookup {
@@ -60,6 +65,9 @@ fn fill<T: Plain>(
   value: T,
 ) {
   require part.size <= width, slots.size == 1 << width
+  claim every i in 0..slots.size {
+    identical(slots[i], value) or identical(slots[i], (old slots)[i])
+  }
 
   spare = width - part.size
   for other_bits in 0..1 << spare {

@@ -27,8 +27,22 @@ pub fn Strip.from_bytes(take bytes: List<u8>, bit_count: Size) -> Strip fails Wr
   Strip { bytes, bit_count }
 }
 
+// The bit at this distance from the start, or 0 if that's off the strip.
+internal spec fn Strip.bit(self, at: Int) -> Int {
+  if 0 <= at < @bit_count { Int((@bytes[at / 8] >> (7 - at % 8)) & 1) } else { 0 }
+}
+
+// Whether the window shows the strip's bits from `start` on, with zeros where there's no strip.
+internal spec fn Strip.shows(self, start: Int, window: Window) -> Bool {
+  every i in 0..max_word_size {
+    Int((window >> (max_word_size - 1 - i)) & 1) == @bit(start + i)
+  }
+}
+
 // Returns the bits that follow the position, with zeros in place of any that are off the strip.
 internal inline fn Strip.window_after(self, position: Size) -> Window {
+  claim @shows(position, result)
+
   if position > @bit_count - 32 { return @window_near_edge(position) }
   (@bytes.load_be32(position / 8) <<% (position % 8)) >> (32 - max_word_size)
 }
@@ -36,6 +50,7 @@ internal inline fn Strip.window_after(self, position: Size) -> Window {
 // Returns the bits that precede the position, with zeros in place of any that are off the strip.
 internal inline fn Strip.window_before(self, position: Size) -> Window {
   require position <= @bit_count
+  claim @shows(position - max_word_size, result)
 
   if position < 32 { return @window_near_edge(position - max_word_size) }
   last_bit = position - 1
@@ -44,10 +59,16 @@ internal inline fn Strip.window_before(self, position: Size) -> Window {
 
 // Reads a window one bit at a time, where a 32-bit load might reach off the strip.
 fn Strip.window_near_edge(self, start: Int) -> Window {
+  claim @shows(start, result)
+
   hint.no_inline()
 
   var window = u32(0)
   for at in start..start + max_word_size {
+    invariant every i in 0..max_word_size {
+      Int((window >> i) & 1) == if i < at - start { @bit(at - 1 - i) } else { 0 }
+    }
+
     bit = if 0 <= at < @bit_count { (@bytes[at / 8] >> (7 - at % 8)) & 1 } else { 0 }
     window = 2 * window + bit
   }
