@@ -22,13 +22,13 @@ pub spec fn begins_or_ends(part: Codeword, whole: Codeword) -> Bool {
       or part.bits == whole.bits % (u32(1) << part.size))
 }
 
-pub fn Codeword.first(self, size: WordSize) -> Codeword {
+internal fn Codeword.first(self, size: WordSize) -> Codeword {
   require size <= @size
 
   Codeword { bits: @bits >> (@size - size), size }
 }
 
-pub fn Codeword.last(self, size: WordSize) -> Codeword {
+internal fn Codeword.last(self, size: WordSize) -> Codeword {
   require size <= @size
 
   Codeword { bits: @bits % (u32(1) << size), size }

@@ -16,7 +16,7 @@ pub fn Note.rest(ticks: Ticks) -> Note { Note { pitch: none, ticks } }
 // Every note has its own slot in a table of this size.
 pub const note_slots = 129 * 256
 
-pub inline fn Note.slot(self) -> Int { Int(@pitch else 128) * 256 + @ticks }
+internal inline fn Note.slot(self) -> Int { Int(@pitch else 128) * 256 + @ticks }
 
 const pitch_names: List<Text> = ["C", "C#", "D", "Eb", "E", "F", "F#", "G", "Ab", "A", "Bb", "B"]
 

@@ -1,6 +1,5 @@
 // A strip of bits, which may end partway through a byte.
 
-import hint
 import ./codeword { Codeword, Window, max_word_size }
 
 // Each byte is filled from its highest bit down. Any bits that are left over in the last byte
@@ -60,8 +59,6 @@ internal inline fn Strip.window_before(self, position: Size) -> Window {
 // Reads a window one bit at a time, where a 32-bit load might reach off the strip.
 fn Strip.window_near_edge(self, start: Int) -> Window {
   claim @shows(start, result)
-
-  hint.no_inline()
 
   var window = u32(0)
   for at in start..start + max_word_size {
