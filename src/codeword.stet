@@ -15,6 +15,12 @@ pub Codeword is Shown {
   fn text(self) -> Text { u64(@bits).to_radix(2, @size) }
 }
 
+// Reads a word as it's shown, such as "0110". Returns none unless it's 1 to 20 binary digits.
+pub fn Codeword.parse(text: Str) -> Codeword? {
+  size = try WordSize.of(text.size)
+  Codeword { bits: u32(try text.parse_digits(2)), size }
+}
+
 // Whether `part` is the beginning or the end of `whole`, or all of it.
 pub spec fn begins_or_ends(part: Codeword, whole: Codeword) -> Bool {
   part.size <= whole.size

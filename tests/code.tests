@@ -1,4 +1,4 @@
-import crabcanon { Clash, Code }
+import crabcanon { Clash, Code, Codeword }
 import ./plain { SampleWord, is_two_way, note, text_of, words_of }
 
 test "a code keeps the words that it's given" {
@@ -29,4 +29,13 @@ test "words are refused exactly when a plain comparison finds a clash" (samples:
   } else {
     expect Code.from_words(words_of(words)) fails Clash { .. }
   }
+}
+
+test "a word that was saved as text reads back" (word: Codeword) {
+  expect Codeword.parse("{word}") == word
+}
+
+test "only 1 to 20 binary digits make a word" {
+  expect Codeword.parse("0110") == Codeword { bits: 6, size: 4 }
+  expect Codeword.parse(each("", "012", "+1", "-1", " 1", "1_0", "000000000000000000000")) is none
 }
