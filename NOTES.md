@@ -10,3 +10,8 @@ None.
 4. Bits that form no codeword are reported as an error. They never come out as a note, or as the end of the tune, and never crash the box.
 5. A note never has a longer codeword than a rarer note has.
 6. A head decodes in place, and keeps little more than its position, so a tune of ten million notes packs and plays both ways in seconds.
+
+## Other rules
+- A code depends only on the counts, and not on their order. Among notes with equal counts, the lower pitch and then the shorter note comes first in line for a word, and rests come last.
+- A built code never packs its tune into more bits than words of one size would.
+- A code for a single note gives it the one-bit word 0. An empty tune has an empty code and an empty strip.
