@@ -1,16 +1,15 @@
 // A code gives each of its notes a codeword.
 
 import ./choose { choose_words }
-import ./codeword { Codeword, WordSize, begins_or_ends }
-import ./lookup { Lookup }
+import ./codeword { Codeword, WordSize, begins_or_ends, max_word_size }
+import ./lookup { Lookup, Plays, best_width }
 import ./note { Note, note_slots }
 import ./strip { Strip, Writer }
 
 pub type Code {
   pub readonly words: Map<Note, Codeword>,
   by_slot: List<Codeword?>,  // The same words, for packing without hashing.
-  internal readonly forward: Lookup,
-  internal readonly backward: Lookup,
+  internal readonly lookup: Lookup,
 } where by_slot.size == note_slots
   claim is_two_way(@words)
 
@@ -47,14 +46,17 @@ pub fn Code.from_counts(counts: Map<Note, Size>) -> Code {
   ranked.sort_by(entry => (-entry.value, entry.key.slot()))
   chosen = choose_words(ranked.map(entry => entry.value))
 
-  var words = Map<Note, Codeword>()
+  var words = Map<Note, Codeword>(), plays: Plays = [0.0; max_word_size + 1]
   for rank, entry in ranked {
     invariant every i in 0..rank { words.get(ranked[i].key) == chosen[i] }
 
     words[entry.key] = chosen[rank]
+    plays[chosen[rank].size] += F64(max(entry.value, 1))
   }
 
-  Code.from_words(words) catch clash { panic("only free words were chosen, but {clash}") }
+  Code.with_width(words, best_width(plays)) catch clash {
+    panic("only free words were chosen, but {clash}")
+  }
 }
 
 // The codeword of `part` begins or ends the codeword of `whole`, or is the same.
@@ -71,13 +73,23 @@ pub fn Code.from_words(take words: Map<Note, Codeword>) -> Code fails Clash {
   claim succeeds == is_two_way(old words)
   claim if succeeds { identical(result.words, old words) }
 
+  // With no counts to go by, each word is expected as often as its size suggests, in a long tune.
+  var plays: Plays = [0.0; max_word_size + 1]
+  for _, word in words { plays[word.size] += F64(1 << (24 - word.size)) }
+  Code.with_width(words, best_width(plays))
+}
+
+// The width is that of the heads' lookup tables.
+fn Code.with_width(take words: Map<Note, Codeword>, width: WordSize) -> Code fails Clash {
+  claim succeeds == is_two_way(old words)
+  claim if succeeds { identical(result.words, old words) }
+
   if find_clash(words) is some(clash) { fail clash }
 
   var by_slot = List<Codeword?>.filled(note_slots, none)
   for note, word in words { by_slot[note.slot()] = word }
-  forward = Lookup(words, :forward)
-  backward = Lookup(words, :backward)
-  Code { words, by_slot, forward, backward }
+  lookup = Lookup(words, width)
+  Code { words, by_slot, lookup }
 }
 
 // The code has no word for the note at this index of the tune.

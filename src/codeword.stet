@@ -5,9 +5,6 @@ pub const max_word_size = 20
 
 pub type WordSize = u8 where 1 <= it <= max_word_size
 
-// As many bits of a strip as the longest word could take. The highest comes first on the strip.
-pub type Window = u32 where it < 1 << max_word_size
-
 // A word of `size` bits. The highest of them comes first on a strip.
 pub data Codeword { bits: u32, size: WordSize } where bits < u32(1) << size
 

@@ -1,9 +1,19 @@
-// The read heads. Each borrows a code and a strip, and has only a position of its own, which is the
-// number of bits between it and the start of the strip.
+// The read heads. Each borrows a code and a strip. Of its own it has a position, which is the
+// number of bits between it and the start of the strip, and a window on the next few bits.
+//
+// A head reloads its window after a fixed number of notes, and not when the bits really run out,
+// because the processor can predict that. It counts them down as a credit, from which each note
+// takes the size of the longest word there could be. So a single test, of a word's size against the
+// credit, says that the word is in the tables, in the window and on the strip. When the credit is
+// spent, the window still has the bits for one lookup, which needn't wait for the reload.
 
 import ./code { Code }
+import ./codeword { WordSize, max_word_size }
+import ./lookup { Direction, Found, most_words_per_window }
 import ./note { Note }
 import ./strip { Strip }
+
+const max_credit = most_words_per_window * max_word_size
 
 // The bits in front of a head at this position form no codeword, or the strip runs out inside one.
 pub data NoCodeword { position: Size }
@@ -13,19 +23,25 @@ pub NoCodeword is Shown {
 }
 
 // Plays a strip from its first note to its last.
-pub type ForwardHead { code: read Code, strip: read Strip, pub readonly position: Size }
-  where position <= strip.bit_count
-
-pub fn ForwardHead.new(code: Code, strip: Strip) -> ForwardHead {
-  ForwardHead { code, strip, position: 0 }
+pub type ForwardHead {
+  code: read Code,
+  strip: read Strip,
+  pub readonly position: Size,
+  window: u64,
+  credit: Int = 0,
 }
+  where position <= strip.bit_count
+    and credit <= strip.bit_count - position
+    and credit <= max_credit
+
+pub fn ForwardHead.new(code: Code, strip: Strip) -> ForwardHead { ForwardHead.at(code, strip, 0) }
 
 // Carries on from a position that either kind of head had on this strip. From any other position,
 // the head may start inside a word, and play notes that weren't written.
 pub fn ForwardHead.at(code: Code, strip: Strip, position: Size) -> ForwardHead {
   require position <= strip.bit_count
 
-  ForwardHead { code, strip, position }
+  ForwardHead { code, strip, position, window: strip.window_after(position) }
 }
 
 pub ForwardHead is Iterator {
@@ -34,39 +50,53 @@ pub ForwardHead is Iterator {
     claim never panics
     claim never allocates
     claim terminates
-    claim (succeeds and result is none) == (old @position == @strip.bit_count)
-    claim if succeeds and result is not none {
+    tested claim (succeeds and result is none) == (old @position == @strip.bit_count)
+    tested claim if succeeds and result is not none {
       @position > old @position
     } else {
       @position == old @position
     }
 
-    bits_left = @strip.bit_count - @position
-    if bits_left == 0 { return none }
+    lookup = @code.lookup
+    size = lookup.size_at(@window, :forward)
+    var window = @window, credit = @credit
+    if size > credit {
+      if size > lookup.width or @position > @strip.bit_count - max_credit {
+        if @position == @strip.bit_count { return none }
 
-    window = @strip.window_after(@position)
-    if @code.forward.find(window, :forward) is some(found) and found.size <= bits_left {
-      @position += found.size
-      return found.note
+        step = step_carefully(@code, @strip, @position, :forward)
+          else fail NoCodeword { position: @position }
+        (@position, @window, @credit) = (@position + step.size, step.window, 0)
+        return step.note
+      }
+
+      window = @strip.window_after(@position)
+      credit = Int(lookup.words_per_window) * max_word_size
     }
 
-    fail NoCodeword { position: @position }
+    (@position, @window, @credit) = (@position + size, window <<% size, credit - max_word_size)
+    lookup.note_at(window, size, :forward)
   }
 }
 
 // Plays a strip from its last note to its first.
-pub type BackwardHead { code: read Code, strip: read Strip, pub readonly position: Size }
-  where position <= strip.bit_count
+pub type BackwardHead {
+  code: read Code,
+  strip: read Strip,
+  pub readonly position: Size,
+  window: u64,
+  credit: Int = 0,
+} where position <= strip.bit_count and credit <= position and credit <= max_credit
 
 pub fn BackwardHead.new(code: Code, strip: Strip) -> BackwardHead {
-  BackwardHead { code, strip, position: strip.bit_count }
+  BackwardHead.at(code, strip, strip.bit_count)
 }
 
 // Carries on from a position, as ForwardHead.at does.
 pub fn BackwardHead.at(code: Code, strip: Strip, position: Size) -> BackwardHead {
   require position <= strip.bit_count
 
-  BackwardHead { code, strip, position }
+  BackwardHead { code, strip, position, window: strip.window_before(position) }
 }
 
 pub BackwardHead is Iterator {
@@ -75,21 +105,54 @@ pub BackwardHead is Iterator {
     claim never panics
     claim never allocates
     claim terminates
-    claim (succeeds and result is none) == (old @position == 0)
-    claim if succeeds and result is not none {
+    tested claim (succeeds and result is none) == (old @position == 0)
+    tested claim if succeeds and result is not none {
       @position < old @position
     } else {
       @position == old @position
     }
 
-    if @position == 0 { return none }
+    lookup = @code.lookup
+    size = lookup.size_at(@window, :backward)
+    var window = @window, credit = @credit
+    if size > credit {
+      if size > lookup.width or @position < max_credit {
+        if @position == 0 { return none }
 
-    window = @strip.window_before(@position)
-    if @code.backward.find(window, :backward) is some(found) and found.size <= @position {
-      @position -= found.size
-      return found.note
+        step = step_carefully(@code, @strip, @position, :backward)
+          else fail NoCodeword { position: @position }
+        (@position, @window, @credit) = (@position - step.size, step.window, 0)
+        return step.note
+      }
+
+      window = @strip.window_before(@position)
+      credit = Int(lookup.words_per_window) * max_word_size
     }
 
-    fail NoCodeword { position: @position }
+    (@position, @window, @credit) = (@position - size, window >> size, credit - max_word_size)
+    lookup.note_at(window, size, :backward)
+  }
+}
+
+// A word that was read, and the window that's left after it.
+data Step { note: Note, size: WordSize, window: u64 }
+
+// Reads a word of any size, at any distance from the ends. Returns none if the bits form no word.
+fn step_carefully(code: Code, strip: Strip, position: Size, direction: Direction) -> Step? {
+  require position <= strip.bit_count
+  claim if result is some(step) {
+    step.size <= if direction is :forward { strip.bit_count - position } else { position }
+  }
+
+  if direction is :forward {
+    window = strip.window_after(position)
+    Found { note, size } = try code.lookup.find(window, direction)
+    if size > strip.bit_count - position { return none }
+    Step { note, size, window: window <<% size }
+  } else {
+    window = strip.window_before(position)
+    Found { note, size } = try code.lookup.find(window, direction)
+    if size > position { return none }
+    Step { note, size, window: window >> size }
   }
 }

@@ -1,6 +1,6 @@
 // A strip of bits, which may end partway through a byte.
 
-import ./codeword { Codeword, Window, max_word_size }
+import ./codeword { Codeword }
 
 // Each byte is filled from its highest bit down. Any bits that are left over in the last byte
 // aren't part of the strip.
@@ -31,46 +31,41 @@ internal spec fn Strip.bit(self, at: Int) -> Int {
   if 0 <= at < @bit_count { Int((@bytes[at / 8] >> (7 - at % 8)) & 1) } else { 0 }
 }
 
-// Whether the window shows the strip's bits from `start` on, with zeros where there's no strip.
-internal spec fn Strip.shows(self, start: Int, window: Window) -> Bool {
-  every i in 0..max_word_size {
-    Int((window >> (max_word_size - 1 - i)) & 1) == @bit(start + i)
-  }
+// A window is 64 bits that are read at once. This many at the head's end of it come from the strip.
+pub const window_size = 57
+
+// Returns the bits that follow the position, from the highest bit down, with zeros in place of any
+// that are off the strip.
+internal inline fn Strip.window_after(self, position: Size) -> u64 {
+  tested claim every i in 0..window_size { Int((result >> (63 - i)) & 1) == @bit(position + i) }
+
+  at = position / 8
+  bits = if position + 64 <= @bit_count { @bytes.load_be64(at) } else { @load_near_edge(at) }
+  bits <<% (position % 8)
 }
 
-// Returns the bits that follow the position, with zeros in place of any that are off the strip.
-internal inline fn Strip.window_after(self, position: Size) -> Window {
-  claim @shows(position, result)
-
-  if position > @bit_count - 32 { return @window_near_edge(position) }
-  (@bytes.load_be32(position / 8) <<% (position % 8)) >> (32 - max_word_size)
-}
-
-// Returns the bits that precede the position, with zeros in place of any that are off the strip.
-internal inline fn Strip.window_before(self, position: Size) -> Window {
+// Returns the bits that precede the position, from the lowest bit up, with zeros in place of any
+// that are off the strip.
+internal inline fn Strip.window_before(self, position: Size) -> u64 {
   require position <= @bit_count
-  claim @shows(position - max_word_size, result)
+  tested claim every i in 0..window_size { Int((result >> i) & 1) == @bit(position - 1 - i) }
 
-  if position < 32 { return @window_near_edge(position - max_word_size) }
-  last_bit = position - 1
-  (@bytes.load_be32(last_bit / 8 - 3) >> (7 - last_bit % 8)) % (1 << max_word_size)
+  at = ((position - 1) >> 3) - 7
+  bits = if position >= 64 { @bytes.load_be64(at) } else { @load_near_edge(at) }
+  bits >> (-position & 7)
 }
 
-// Reads a window one bit at a time, where a 32-bit load might reach off the strip.
-fn Strip.window_near_edge(self, start: Int) -> Window {
-  claim @shows(start, result)
+// Reads eight bytes one at a time, where some of their bits may be off the strip.
+fn Strip.load_near_edge(self, at: Int) -> u64 {
+  require -8 <= at <= 1 << 56
 
-  var window = u32(0)
-  for at in start..start + max_word_size {
-    invariant every i in 0..max_word_size {
-      Int((window >> i) & 1) == if i < at - start { @bit(at - 1 - i) } else { 0 }
-    }
-
-    bit = if 0 <= at < @bit_count { (@bytes[at / 8] >> (7 - at % 8)) & 1 } else { 0 }
-    window = 2 * window + bit
+  var bits = u64(0)
+  for i in max(at, 0)..min(at + 8, @bytes.size) {
+    padding = max(8 * i + 8 - @bit_count, 0)
+    bits |= (u64(@bytes[i]) >> padding) << (8 * (at + 7 - i) + padding)
   }
 
-  window
+  bits
 }
 
 // Fills a strip whose length is known in advance.

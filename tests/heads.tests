@@ -1,7 +1,7 @@
 import crabcanon { BackwardHead, Code, ForwardHead, NoCodeword, Note, Strip }
 import ./plain { Playing, SampleWord, note, strip_of, text_of, two_way_words, words_of }
 
-fn play_forward(code: Code, strip: Strip) -> Playing {
+pub fn play_forward(code: Code, strip: Strip) -> Playing {
   var notes = List<Note>()
   {
     for played in ForwardHead(code, strip) { notes.push(played) }
@@ -12,7 +12,7 @@ fn play_forward(code: Code, strip: Strip) -> Playing {
   Playing { notes }
 }
 
-fn play_backward(code: Code, strip: Strip) -> Playing {
+pub fn play_backward(code: Code, strip: Strip) -> Playing {
   var notes = List<Note>()
   {
     for played in BackwardHead(code, strip) { notes.push(played) }
@@ -31,7 +31,7 @@ fn expect_plain_answers(words: [Text], bits: Str, padding: u8) {
 }
 
 // 0, 11, 101, 1001 and so on, which makes one word of each size.
-fn ladder() -> List<Text> {
+pub fn ladder() -> List<Text> {
   List.filled_by(20, i => if i == 0 { "0" } else { "1{"0".repeat(i - 1)}1" })
 }
 

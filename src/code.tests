@@ -1,0 +1,34 @@
+import /tests/heads { ladder, play_backward, play_forward }
+import /tests/plain { SampleWord, strip_of, text_of, two_way_words, words_of }
+
+fn expect_plain_answers(code: Code, words: [Text], bits: Str) {
+  strip = strip_of(bits, 0x55)
+  expect play_forward(code, strip) == plain.play_forward(words, bits)
+  expect play_backward(code, strip) == plain.play_backward(words, bits)
+}
+
+// The strips are long enough for the heads to reload their windows, far from either end.
+test "tables of any width give the plain answers" (
+  samples: List<SampleWord>,
+  picks: [u8; 40],
+  noise: List<Bool>,
+  width: WordSize,
+) {
+  words = two_way_words(samples)
+  if words.is_empty() { return }
+
+  code = Code.with_width(words_of(words), width)
+  tune = picks.map(pick => words[Int(pick) % words.size]).join("")
+  expect_plain_answers(code, words, tune.repeat(3))
+  expect_plain_answers(code, words, "{tune}{text_of(noise)}{tune}")
+}
+
+test "a window lasts through a run of the longest words that the tables have" {
+  width = each(1..=max_word_size)
+  words = ladder()
+  code = Code.with_width(words_of(words), u8(width))
+  for offset in 0..8 {
+    run = words[width - 1].repeat(130 / width + 3)
+    expect_plain_answers(code, words, "{"0".repeat(offset)}{run}{words[19]}{run}{run}")
+  }
+}
