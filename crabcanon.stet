@@ -7,6 +7,7 @@ import ./src/code
 import ./src/codeword
 import ./src/head
 import ./src/note
+import ./src/pack
 import ./src/strip
 
 pub type Note = note.Note
@@ -18,7 +19,7 @@ pub type WordSize = codeword.WordSize
 
 pub type Code = code.Code
 pub type Clash = code.Clash
-pub type UnknownNote = code.UnknownNote
+pub type UnknownNote = pack.UnknownNote
 
 pub type Strip = strip.Strip
 pub type WrongSize = strip.WrongSize

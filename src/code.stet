@@ -4,13 +4,10 @@ import ./choose { choose_words }
 import ./codeword { Codeword, WordSize, begins_or_ends, max_word_size }
 import ./lookup { Lookup, Plays, best_width }
 import ./note { Note, note_slots }
-import ./strip { Strip, Writer }
+import ./pack { UnknownNote }
+import ./strip { Strip }
 
-pub type Code {
-  pub readonly words: Map<Note, Codeword>,
-  by_slot: List<Codeword?>,  // The same words, for packing without hashing.
-  internal readonly lookup: Lookup,
-} where by_slot.size == note_slots
+pub type Code { pub readonly words: Map<Note, Codeword>, internal readonly lookup: Lookup }
   claim is_two_way(@words)
 
 // No note's codeword begins or ends another note's.
@@ -43,7 +40,7 @@ pub fn Code.from_counts(counts: Map<Note, Size>) -> Code {
   }
 
   var ranked = counts.entry_list()
-  ranked.sort_by(entry => (-entry.value, entry.key.slot()))
+  ranked.sort_by(entry => (-entry.value, entry.key.order()))
   chosen = choose_words(ranked.map(entry => entry.value))
 
   var words = Map<Note, Codeword>(), plays: Plays = [0.0; max_word_size + 1]
@@ -86,36 +83,12 @@ fn Code.with_width(take words: Map<Note, Codeword>, width: WordSize) -> Code fai
 
   if find_clash(words) is some(clash) { fail clash }
 
-  var by_slot = List<Codeword?>.filled(note_slots, none)
-  for note, word in words { by_slot[note.slot()] = word }
   lookup = Lookup(words, width)
-  Code { words, by_slot, lookup }
-}
-
-// The code has no word for the note at this index of the tune.
-pub data UnknownNote { note: Note, index: Size }
-
-pub UnknownNote is Shown {
-  fn text(self) -> Text {
-    "the code has no word for {@note}, at index {@index} of the tune"
-  }
+  Code { words, lookup }
 }
 
 // Writes the tune's codewords one after another, with nothing between them or around them.
-pub fn Code.pack(self, tune: [Note]) -> Strip fails UnknownNote {
-  var bit_count = 0
-  for index, note in tune {
-    word = @by_slot[note.slot()] else fail UnknownNote { note, index }
-    bit_count += word.size
-  }
-
-  var writer = Writer(bit_count)
-  for note in tune {
-    writer.add(@by_slot[note.slot()] else panic("every note was found above"))
-  }
-
-  writer.finish()
-}
+pub fn Code.pack(self, tune: [Note]) -> Strip fails UnknownNote { pack.pack(@words, tune) }
 
 fn find_clash(words: Map<Note, Codeword>) -> Clash? {
   claim (result is none) == is_two_way(words)

@@ -13,10 +13,14 @@ pub fn Note.tone(pitch: Pitch, ticks: Ticks) -> Note { Note { pitch, ticks } }
 
 pub fn Note.rest(ticks: Ticks) -> Note { Note { pitch: none, ticks } }
 
-// Every note has its own slot in a table of this size.
+// Every note has its own slot in a table of this size. Notes of one length are side by side, since
+// a tune has few lengths.
 pub const note_slots = 129 * 256
 
-internal inline fn Note.slot(self) -> Int { Int(@pitch else 128) * 256 + @ticks }
+internal inline fn Note.slot(self) -> Int { Int(@ticks) * 129 + (@pitch else 128) }
+
+// Orders notes by pitch and then by length, with rests last.
+internal inline fn Note.order(self) -> Int { Int(@pitch else 128) * 256 + @ticks }
 
 const pitch_names: List<Text> = ["C", "C#", "D", "Eb", "E", "F", "F#", "G", "Ab", "A", "Bb", "B"]
 

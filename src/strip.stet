@@ -1,7 +1,5 @@
 // A strip of bits, which may end partway through a byte.
 
-import ./codeword { Codeword }
-
 // Each byte is filled from its highest bit down. Any bits that are left over in the last byte
 // aren't part of the strip.
 pub type Strip { pub readonly bytes: List<u8>, pub readonly bit_count: Size }
@@ -68,28 +66,68 @@ fn Strip.load_near_edge(self, at: Int) -> u64 {
   bits
 }
 
-// Fills a strip whose length is known in advance.
-pub type Writer {
-  bytes: List<u8>,
-  bit_count: Size = 0,
-  latest: u64 = 0,  // The last 64 bits that were written.
+internal fn Strip.empty() -> Strip { Strip { bytes: [], bit_count: 0 } }
+
+internal fn Strip.reserve(edit self, byte_count: Size) { @bytes.reserve_exact(byte_count) }
+
+internal fn Strip.shrink_to_fit(edit self) { @bytes.shrink_to_fit() }
+
+// Adds another strip's bits after these. The rest of each one's last byte has to be zeros.
+internal simd fn Strip.append(edit self, more: Strip) {
+  used = u8(@bit_count % 8)
+  start = @bit_count / 8
+  @bit_count += more.bit_count
+  @bytes.grow_to(start + more.bytes.size + 1, 0)
+
+  edit out = @bytes[start..][..more.bytes.size + 1]
+  if more.bytes.last() is some(last) {
+    out[0] |= more.bytes[0] >> used
+    for i in 1..more.bytes.size { out[i] = straddle(more.bytes[i - 1], more.bytes[i], used) }
+    out[more.bytes.size] = straddle(last, 0, used)
+  }
+
+  @bytes.truncate((@bit_count + 7) / 8)
 }
 
-// There are eight spare bytes, so that even the last word can be written with one 64-bit store.
+// The last `count` bits of one byte, and then the first bits of the next.
+inline fn straddle(first: u8, second: u8, count: u8) -> u8 {
+  require count < 8
+
+  u8.wrap(((u16(first) << 8) | second) >> count)
+}
+
+// This many bits fit in one 64-bit store, after those of an unfinished byte.
+pub const max_run_size = 56
+
+// Fills a strip whose greatest length is known in advance.
+pub type Writer {
+  bytes: List<u8>,
+  finished: Size = 0,  // The number of whole bytes.
+  pending: u64 = 0,    // The unfinished byte, in the highest bits.
+  pending_size: u64 = 0,
+} where pending_size < 8
+
+// There are eight spare bytes, so that even the last run can be written with one 64-bit store.
 pub fn Writer.new(room_in_bits: Size) -> Writer {
   Writer { bytes: List.filled(room_in_bits / 8 + 8, u8(0)) }
 }
 
-// Writes the unfinished byte again along with the word, which is faster than a branch on whether a
-// byte has filled up.
-pub inline fn Writer.add(edit self, word: Codeword) {
-  @latest = (@latest <<% word.size) | u64(word.bits)
-  @bytes.store_be64(@bit_count / 8, @latest <<% (64 - @bit_count % 8 - word.size))
-  @bit_count += word.size
+// Adds the highest `size` bits of the run, whose others have to be zeros. It writes the unfinished
+// byte again along with them, which is faster than a branch on whether a byte has filled up.
+pub inline fn Writer.add(edit self, run: u64, size: u64) {
+  require size <= max_run_size
+
+  bits = @pending | (run >> @pending_size)
+  bit_count = @pending_size + size
+  @bytes.store_be64(@finished, bits)
+  @finished += Int(bit_count / 8)
+  @pending = bits <<% (bit_count & ~7)
+  @pending_size = bit_count % 8
 }
 
 pub fn Writer.finish(take self) -> Strip {
+  bit_count = 8 * @finished + Int(@pending_size)
   var bytes = take @bytes
-  bytes.truncate((@bit_count + 7) / 8)
-  Strip { bytes, bit_count: @bit_count }
+  bytes.truncate((bit_count + 7) / 8)
+  Strip { bytes, bit_count }
 }
