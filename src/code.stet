@@ -2,8 +2,9 @@
 
 import ./choose { choose_words }
 import ./codeword { Codeword, WordSize, begins_or_ends, max_word_size }
+import ./count { Tally, rank_notes }
 import ./lookup { Lookup, Plays, best_width }
-import ./note { Note, note_slots }
+import ./note { Note }
 import ./pack { UnknownNote }
 import ./strip { Strip }
 
@@ -18,37 +19,32 @@ spec fn is_two_way(words: Map<Note, Codeword>) -> Bool {
 }
 
 // Builds a code for the notes that are in a tune.
-pub fn Code.for_tune(tune: [Note]) -> Code {
-  var tallies = List.filled(note_slots, 0), notes = List<Note>()
-  for note in tune {
-    edit tally = tallies[note.slot()]
-    if tally == 0 { notes.push(note) }
-    tally += 1
-  }
-
-  Code.from_counts(Map<Note, Size>.of(notes, note => (note, tallies[note.slot()])))
-}
+pub fn Code.for_tune(tune: [Note]) -> Code { Code.from_ranked(rank_notes(tune)) }
 
 // Builds a code from how often each note occurs. A note whose count is 0 gets a word too. The order
 // of the counts makes no difference, and the code's `words` list the commonest note first.
 pub fn Code.from_counts(counts: Map<Note, Size>) -> Code {
-  claim every note, _ in counts { result.words.has(note) }
-  claim every note, count in counts {
+  tested claim every note, _ in counts { result.words.has(note) }
+  tested claim every note, count in counts {
     every other, other_count in counts {
       count <= other_count or result.words[note].size <= result.words[other].size
     }
   }
 
-  var ranked = counts.entry_list()
-  ranked.sort_by(entry => (-entry.value, entry.key.order()))
-  chosen = choose_words(ranked.map(entry => entry.value))
+  var ranked = counts.map((note, count) => Tally { note, count })
+  ranked.sort_by(tally => (-tally.count, tally.note.order()))
+  Code.from_ranked(ranked)
+}
+
+// The notes have to be different, with the commonest first.
+fn Code.from_ranked(ranked: [Tally]) -> Code {
+  chosen = choose_words(ranked.map(tally => tally.count))
 
   var words = Map<Note, Codeword>(), plays: Plays = [0.0; max_word_size + 1]
-  for rank, entry in ranked {
-    invariant every i in 0..rank { words.get(ranked[i].key) == chosen[i] }
-
-    words[entry.key] = chosen[rank]
-    plays[chosen[rank].size] += F64(max(entry.value, 1))
+  words.reserve(ranked.size)
+  for rank, tally in ranked {
+    words[tally.note] = chosen[rank]
+    plays[chosen[rank].size] += F64(max(tally.count, 1))
   }
 
   Code.with_width(words, best_width(plays)) catch clash {

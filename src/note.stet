@@ -19,8 +19,19 @@ pub const note_slots = 129 * 256
 
 internal inline fn Note.slot(self) -> Int { Int(@ticks) * 129 + (@pitch else 128) }
 
+internal fn Note.of_slot(slot: Int) -> Note {
+  Note { pitch: Pitch.of(slot % 129), ticks: u8(slot / 129) }
+}
+
+// Every note's `order` is less than this.
+pub const note_orders = 1 << 16
+
 // Orders notes by pitch and then by length, with rests last.
 internal inline fn Note.order(self) -> Int { Int(@pitch else 128) * 256 + @ticks }
+
+internal fn Note.of_order(order: Int) -> Note {
+  Note { pitch: Pitch.of(order / 256), ticks: u8(order % 256) }
+}
 
 const pitch_names: List<Text> = ["C", "C#", "D", "Eb", "E", "F", "F#", "G", "Ab", "A", "Bb", "B"]
 

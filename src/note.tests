@@ -7,3 +7,8 @@ test "no two notes share a slot" (a: Note, b: Note) {
   expect 0 <= a.slot() < note_slots
   expect (a.slot() == b.slot()) == (a == b)
 }
+
+test "a note is found again from its slot, and from its order" (note: Note) {
+  expect Note.of_slot(note.slot()) == note
+  expect 0 <= note.order() < note_orders and Note.of_order(note.order()) == note
+}
