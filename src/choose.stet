@@ -14,17 +14,36 @@ const generosities: List<u8> = [4, 6, 8, 9, 10, 11, 12, 13, 14, 16, 20]
 // Returns a word for each count, shortest first. The counts have to be in order, largest first.
 pub fn choose_words(counts: [Size]) -> List<Codeword> {
   require counts.size <= 1 << max_word_size
-  claim result.size == counts.size and is_shortest_first(result)
+  tested claim result.size == counts.size and is_shortest_first(result)
 
   // With no generosity, every word has the same size, which is the least that has enough of them.
-  var best = hand_out(counts, 0) else panic("words of one size never clash")
+  total = counts.sum(count => i128(count))
+  equal_size = max(u64(max(counts.size, 1) - 1).bit_width(), 1)
+  var best = Plan { packed_size: total * equal_size }, free = FreeWords()
+  best.words_by_size[equal_size] = counts.size
   for generosity in generosities {
-    words = hand_out(counts, generosity) else continue
-    if packed_size(counts, words) < packed_size(counts, best) { best = words }
+    if plan(edit free, counts, total, generosity, best.packed_size) is some(better) {
+      best = better
+    }
   }
 
-  best
+  var words = List<Codeword>()
+  words.reserve_exact(counts.size)
+  free.reset()
+  for size in 1..=max_word_size {
+    if words.size == counts.size { break }
+
+    free.lengthen()
+    for _ in 0..best.words_by_size[size] {
+      words.push(free.take_lowest() else panic("the plan found this word free"))
+    }
+  }
+
+  words
 }
+
+// How many words of each size to hand out, and how many bits the tune then takes.
+data Plan { words_by_size: [Size; max_word_size + 1] = [0; max_word_size + 1], packed_size: i128 }
 
 pub spec fn is_shortest_first(words: [Codeword]) -> Bool {
   every i in 0..words.size {
@@ -32,28 +51,38 @@ pub spec fn is_shortest_first(words: [Codeword]) -> Bool {
   }
 }
 
-// Returns none if the words run out.
-fn hand_out(counts: [Size], generosity: u8) -> List<Codeword>? {
-  claim if result is some(all) { all.size == counts.size and is_shortest_first(all) }
-
-  total = counts.sum(count => i128(count))
-  var words = List<Codeword>(), free = FreeWords(), clear_starts = 1 << max_word_size
+// Returns none if the words run out, or as soon as it's clear that the plan can't beat `to_beat`.
+fn plan(edit free: FreeWords, counts: [Size], total: i128, generosity: u8, to_beat: i128) -> Plan? {
+  var words_by_size: [Size; max_word_size + 1] = [0; max_word_size + 1]
+  var served = 0, clear_starts = 1 << max_word_size, packed_size = i128(0), waiting_total = total
+  earning_count = 8 * total / generosity
+  free.reset()
   for size in 1..=max_word_size {
-    free.lengthen()
+    // Every note that's still waiting takes one more bit.
+    packed_size += waiting_total
+    if packed_size >= to_beat { return none }
 
     // Nothing is gained by saving words once there are enough for everyone.
-    is_last_size = free.count() >= counts.size - words.size
-    while words.size < counts.size {
-      used_up = 1 << (max_word_size - size)
-      is_earned = i128(counts[words.size]) * generosity * (1 << size) > 8 * total
-      is_affordable = has_room(clear_starts - used_up, counts.size - words.size - 1)
-      if not (is_last_size or (is_earned and is_affordable)) { break }
-
-      words.push(free.take_lowest() else break)
-      clear_starts -= used_up
+    free_count = free.lengthen()
+    if free_count >= counts.size - served {
+      words_by_size[size] = counts.size - served
+      return Plan { words_by_size, packed_size }
     }
 
-    if words.size == counts.size { return words }
+    used_up = 1 << (max_word_size - size)
+    to_earn = earning_count >> size
+    for count in counts[served..served + free_count] {
+      if count <= to_earn or not has_room(clear_starts - used_up, counts.size - served - 1) {
+        break
+      }
+
+      served += 1
+      clear_starts -= used_up
+      waiting_total -= count
+      words_by_size[size] += 1
+    }
+
+    free.discard_lowest(words_by_size[size])
   }
 
   none
@@ -63,10 +92,4 @@ fn hand_out(counts: [Size], generosity: u8) -> List<Codeword>? {
 // codeword. The same number end with none, and the two are roughly independent.
 fn has_room(clear_starts: Int, waiting_notes: Int) -> Bool {
   (clear_starts * clear_starts) >> max_word_size >= waiting_notes
-}
-
-fn packed_size(counts: [Size], words: [Codeword]) -> i128 {
-  var bits = i128(0)
-  for i, count in counts { bits += i128(count) * words[i].size }
-  bits
 }

@@ -2,40 +2,61 @@
 
 import ./codeword { Codeword, max_word_size }
 
-// Each list has a bit for every word of this size, 64 to a block. A word is free if it's in both.
+// Has a bit in each field for each of 64 words. It starts with one word, which has no bits.
+data Block {
+  clear_start: u64 = 1,  // The words that begin with no word that's been taken.
+  clear_end: u64 = 1,    // The words that end with none.
+}
+
+inline fn Block.free(self) -> u64 { @clear_start & @clear_end }
+
+inline fn Block.remove(edit self, words: u64) {
+  @clear_start ^= words
+  @clear_end ^= words
+}
+
+// The blocks cover every word of this size.
 pub type FreeWords {
   size: u8 = 0,
-  clear_start: List<u64> = [1],  // The words that begin with no word that's been taken.
-  clear_end: List<u64> = [1],    // The words that end with none.
-  first_block: Size = 0,         // No block before this one has a free word.
-} where size <= max_word_size and clear_start.size == clear_end.size
+  blocks: List<Block> = [Block {}],
+  first_block: Size = 0,  // No block before this one has a free word.
+} where size <= max_word_size and blocks.size >= 1
 
 pub fn FreeWords.new() -> FreeWords { FreeWords {} }
 
-// Moves on to words that are one bit longer. Such a word's start is clear if it was without its
-// last bit, and its end is clear if it was without its first.
-pub fn FreeWords.lengthen(edit self) {
-  require @size < max_word_size
-
-  var starts = List<u64>(), ends = List<u64>()
-  if @size < 6 {
-    starts.push(double_each_bit(u32(@clear_start[0])))
-    ends.push(@clear_end[0] | (@clear_end[0] << (1 << @size)))
-  } else {
-    for block in @clear_start {
-      starts.push(double_each_bit(u32.wrap(block)))
-      starts.push(double_each_bit(u32(block >> 32)))
-    }
-
-    ends = @clear_end + @clear_end
-  }
-
-  self = FreeWords { size: @size + 1, clear_start: starts, clear_end: ends }
+// Starts again with no words taken, and keeps the memory.
+pub fn FreeWords.reset(edit self) {
+  @blocks.truncate(1)
+  @blocks[0] = Block {}
+  (@size, @first_block) = (0, 0)
 }
 
-pub fn FreeWords.count(self) -> Int {
+// Moves on to words that are one bit longer, and returns how many are free. Such a word's start is
+// clear if it was without its last bit, and its end is clear if it was without its first.
+pub fn FreeWords.lengthen(edit self) -> ignorable Int {
+  require @size < max_word_size
+
   var count = 0
-  for i, block in @clear_start { count += (block & @clear_end[i]).count_ones() }
+  if @size < 6 {
+    edit block = @blocks[0]
+    block.clear_start = double_each_bit(u32.wrap(block.clear_start))
+    block.clear_end |= block.clear_end <<% (1 << @size)
+    count = block.free().count_ones()
+  } else {
+    half = @blocks.size
+    @blocks.grow_by(half, Block {})
+    for i in 0..half { @blocks[half + i].clear_end = @blocks[i].clear_end }
+
+    // Going down, no block is overwritten until it has been read.
+    for i in reverse 0..half {
+      starts = @blocks[i].clear_start
+      @blocks[2 * i].clear_start = double_each_bit(u32.wrap(starts))
+      @blocks[2 * i + 1].clear_start = double_each_bit(u32(starts >> 32))
+      count += @blocks[2 * i].free().count_ones() + @blocks[2 * i + 1].free().count_ones()
+    }
+  }
+
+  (@size, @first_block) = (@size + 1, 0)
   count
 }
 
@@ -44,12 +65,12 @@ pub fn FreeWords.count(self) -> Int {
 pub fn FreeWords.take_lowest(edit self) -> Codeword? {
   require @size >= 1
 
-  while @first_block < @clear_start.size {
-    free = @clear_start[@first_block] & @clear_end[@first_block]
+  while @first_block < @blocks.size {
+    edit block = @blocks[@first_block]
+    free = block.free()
     if free != 0 {
       bit = free.trailing_zeros()
-      @clear_start[@first_block] ^= u64(1) << bit
-      @clear_end[@first_block] ^= u64(1) << bit
+      block.remove(u64(1) << bit)
       return Codeword { bits: u32(64 * @first_block + bit), size: @size }
     }
 
@@ -57,6 +78,22 @@ pub fn FreeWords.take_lowest(edit self) -> Codeword? {
   }
 
   none
+}
+
+// Does the same as that many calls of `take_lowest`, a block at a time.
+pub fn FreeWords.discard_lowest(edit self, count: Size) {
+  var left = count
+  for edit block in @blocks {
+    var free = block.free()
+    if free.count_ones() > left {
+      for _ in 0..left { free &= free -% 1 }
+      block.remove(block.free() ^ free)
+      return
+    }
+
+    left -= free.count_ones()
+    block.remove(free)
+  }
 }
 
 // Turns the bits abc into aabbcc.

@@ -5,11 +5,11 @@ test "the free words are those that a plain search finds, lowest first" (request
   var free = FreeWords(), taken = List<Text>()
   for index, request in requests {
     size = index + 1
-    free.lengthen()
+    free_count = free.lengthen()
     expected = List
       .filled_by(1 << size, bits => bits.to_radix(2, size))
       .filter(word => not taken.any(part => word.starts_with(part) or word.ends_with(part)))
-    expect free.count() == expected.size
+    expect free_count == expected.size
 
     for i in 0..Int(request) % (size + 1) {
       word = free.take_lowest().map(word => "{word}")
@@ -28,6 +28,23 @@ test "every word of a size can be taken, and then there are no longer ones" {
 
   expect free.take_lowest() is none
 
-  free.lengthen()
-  expect free.count() == 0
+  expect free.lengthen() == 0
+}
+
+test "discarding words leaves the same ones free as taking them" (requests: Requests) {
+  var taking = FreeWords(), discarding = FreeWords()
+
+  // A reset has to forget all of this.
+  for _ in 0..8 { discarding.lengthen() }
+  discarding.discard_lowest(100)
+  discarding.reset()
+
+  for index, request in requests {
+    expect discarding.lengthen() == taking.lengthen()
+
+    count = Int(request) % (1 << index)
+    discarding.discard_lowest(count)
+    for _ in 0..count { _ = taking.take_lowest() }
+    expect discarding.blocks == taking.blocks
+  }
 }
