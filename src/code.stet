@@ -77,7 +77,7 @@ fn Code.with_width(take words: Map<Note, Codeword>, width: WordSize) -> Code fai
   claim succeeds == is_two_way(old words)
   claim if succeeds { identical(result.words, old words) }
 
-  if find_clash(words) is some(clash) { fail clash }
+  if not is_clearly_two_way(words) and find_clash(words) is some(clash) { fail clash }
 
   lookup = Lookup(words, width)
   Code { words, lookup }
@@ -85,6 +85,36 @@ fn Code.with_width(take words: Map<Note, Codeword>, width: WordSize) -> Code fai
 
 // Writes the tune's codewords one after another, with nothing between them or around them.
 pub fn Code.pack(self, tune: [Note]) -> Strip fails UnknownNote { pack.pack(@words, tune) }
+
+// A quick check, which uses a table with a slot for the bits of every word there could be. It
+// returns false if the table would be too large to be worth it.
+fn is_clearly_two_way(words: Map<Note, Codeword>) -> Bool {
+  tested claim if result { is_two_way(words) }
+
+  var shortest: WordSize = max_word_size, longest: WordSize = 1
+  for _, word in words {
+    (shortest, longest) = (min(shortest, word.size), max(longest, word.size))
+  }
+
+  if 1 << longest > 256 * words.size { return false }
+
+  // If two words have the same bits, one ends the other, so a slot never needs more than one size.
+  var sizes = List.filled(1 << longest, u8(0))
+  for _, word in words {
+    if sizes[word.bits] != 0 { return false }
+    sizes[word.bits] = word.size
+  }
+
+  for _, whole in words {
+    for size in shortest..whole.size {
+      if sizes[whole.first(size).bits] == size or sizes[whole.last(size).bits] == size {
+        return false
+      }
+    }
+  }
+
+  true
+}
 
 fn find_clash(words: Map<Note, Codeword>) -> Clash? {
   claim (result is none) == is_two_way(words)
