@@ -70,8 +70,9 @@ fn plan(edit free: FreeWords, counts: [Size], total: i128, generosity: u8, to_be
     }
 
     used_up = 1 << (max_word_size - size)
-    to_earn = earning_count >> size
-    for count in counts[served..served + free_count] {
+    to_earn = Int(min(earning_count >> size, 1 << 56))
+    first = served
+    for count in counts[first..first + free_count] {
       if count <= to_earn or not has_room(clear_starts - used_up, counts.size - served - 1) {
         break
       }
@@ -79,10 +80,10 @@ fn plan(edit free: FreeWords, counts: [Size], total: i128, generosity: u8, to_be
       served += 1
       clear_starts -= used_up
       waiting_total -= count
-      words_by_size[size] += 1
     }
 
-    free.discard_lowest(words_by_size[size])
+    words_by_size[size] = served - first
+    free.discard_lowest(served - first)
   }
 
   none

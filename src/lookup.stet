@@ -30,12 +30,13 @@ pub type Lookup {
   // This many words can be taken from a window, and it still has `width` bits left.
   pub readonly words_per_window: u8,
   slots: List<Slot>,
-  notes: List<Note>,
+  // With its size, a note takes four bytes, which are quicker to index than three.
+  found: List<Found>,
   long_words: Map<Codeword, Note>,
   shortest_long_size: SizeInTable,
 }
   where slots.size == 1 << width
-    and notes.size == 1 << width
+    and found.size == 1 << width
     and 1 <= words_per_window <= most_words_per_window
     and every slot in slots { fits(slot.first, width) and fits(slot.last, width) }
 
@@ -44,7 +45,7 @@ inline fn fits(size: SizeInTable, width: WordSize) -> Bool { size <= width or si
 // No word may begin or end another, or one would take the other's slots.
 pub fn Lookup.new(words: Map<Note, Codeword>, width: WordSize) -> Lookup {
   var slots = List.filled(1 << width, Slot { first: unknown, last: unknown })
-  var notes = List.filled(1 << width, Note.rest(1))
+  var found = List.filled(1 << width, Found { note: Note.rest(1), size: 1 })
   var long_words = Map<Codeword, Note>(), shortest_long_size: SizeInTable = unknown
   for note, word in words {
     if word.size > width {
@@ -53,7 +54,7 @@ pub fn Lookup.new(words: Map<Note, Codeword>, width: WordSize) -> Lookup {
       continue
     }
 
-    notes[word.bits] = note
+    found[word.bits] = Found { note, size: word.size }
     spare = width - word.size
     for other_bits in 0..1 << spare {
       slots[(Int(word.bits) << spare) + other_bits].first = word.size
@@ -62,7 +63,7 @@ pub fn Lookup.new(words: Map<Note, Codeword>, width: WordSize) -> Lookup {
   }
 
   words_per_window = min(window_size / width - 1, most_words_per_window)
-  Lookup { width, words_per_window, slots, notes, long_words, shortest_long_size }
+  Lookup { width, words_per_window, slots, found, long_words, shortest_long_size }
 }
 
 // How many notes are expected to be played, by the size of their words.
@@ -103,7 +104,7 @@ pub inline fn Lookup.size_at(self, window: u64, direction: Direction) -> SizeInT
 pub inline fn Lookup.note_at(self, window: u64, size: WordSize, direction: Direction) -> Note {
   require size <= @width
 
-  @notes[nearest_bits(window, size, direction)]
+  @found[nearest_bits(window, size, direction)].note
 }
 
 // Finds the word at the head's end of the window, however long it is.

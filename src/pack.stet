@@ -19,7 +19,7 @@ pub UnknownNote is Shown {
 }
 
 // Clearing a table takes about as long as finding this many notes in a Map.
-const notes_worth_a_table = 2048
+const notes_worth_a_table = 768
 
 // Waking the other cores takes about as long as packing this many notes on one.
 const notes_worth_cores = 1 << 17
