@@ -1,12 +1,12 @@
 // Packs a tune onto a strip.
 //
 // A code keeps no table for this, since most codes are used for one short tune, and then only
-// played. A short tune's words are found in the code's Map. A long one is worth a table of its own,
-// and is packed in pieces on all cores.
+// played. The words for a few notes are found in the code's Map, and more notes are worth making a
+// table for. A long tune is packed in pieces, on all cores.
 
 import parallel
 import ./codeword { Codeword, max_word_size }
-import ./note { Note, note_slots }
+import ./note { Note }
 import ./strip { Strip, Writer, max_run_size }
 
 // The code has no word for the note at this index of the tune.
@@ -18,8 +18,9 @@ pub UnknownNote is Shown {
   }
 }
 
-// Clearing a table takes about as long as finding this many notes in a Map.
-const notes_worth_a_table = 768
+// Making a table takes about as long as finding this many notes in a Map, and a quarter of its
+// words.
+const notes_worth_a_table = 24
 
 // Waking the other cores takes about as long as packing this many notes on one.
 const notes_worth_cores = 1 << 17
@@ -32,7 +33,7 @@ const pieces_per_batch = 32
 pub fn pack(words: Map<Note, Codeword>, tune: [Note]) -> Strip fails UnknownNote {
   if tune.size >= notes_worth_cores { return Table(words).pack_in_pieces(tune, notes_per_piece) }
 
-  is_short = tune.size < notes_worth_a_table + words.size / 2
+  is_short = tune.size < notes_worth_a_table + words.size / 4
   var strip = if is_short { pack_by_map(words, tune) } else { Table(words).pack(tune, 0) }
   strip.shrink_to_fit()
   strip
@@ -54,19 +55,37 @@ inline fn leading(word: Codeword) -> u64 { u64(word.bits) <<% (64 - word.size) }
 // An entry has a note's word in its highest bits, and the word's size in its lowest byte. So an
 // entry can be used as it is both to shift by and to merge, and the sum of a few has their total
 // size.
-type Table { entries: List<u64>, longest: u8 } where entries.size == note_slots
+//
+// There's a row of entries for each length of note in the code. All other lengths share row 0.
+type Table { entries: List<u64>, row_starts: [u16; 256], longest: u8 }
+  where every start in row_starts { start + row_size <= entries.size }
+
+// Each pitch has a column, and so do rests.
+const row_size = 129
 
 // The entry for a note that has no word. As a size, it's more than a writer can take.
 const missing: u64 = 63
 
 fn Table.new(words: Map<Note, Codeword>) -> Table {
-  var entries = List.filled(note_slots, missing), longest = u8(0)
+  var row_starts = [u16(0); 256], size = row_size, longest = u8(0)
   for note, word in words {
-    entries[note.slot()] = leading(word) | word.size
     longest = max(longest, word.size)
+    if row_starts[note.ticks] == 0 {
+      row_starts[note.ticks] = u16(size)
+      size += row_size
+    }
   }
 
-  Table { entries, longest }
+  var entries = List.filled(size, missing)
+  for note, word in words {
+    entries[Int(row_starts[note.ticks]) + (note.pitch else 128)] = leading(word) | word.size
+  }
+
+  Table { entries, row_starts, longest }
+}
+
+inline fn Table.entry(self, note: Note) -> u64 {
+  @entries[Int(@row_starts[note.ticks]) + (note.pitch else 128)]
 }
 
 // While one batch of pieces is being packed, the batch before it is joined to the strip.
@@ -109,7 +128,7 @@ simd fn Table.pack(self, notes: [Note], start: Size) -> Strip fails UnknownNote 
       notes.prefetch(at + 512)
       var run = u64(0), sum = u64(0)
       for k in reverse 0..4 {
-        entry = @entries[notes[at + k].slot()]
+        entry = @entry(notes[at + k])
         run = (run >> (entry % 64)) | entry
         sum = sum +% entry
       }
@@ -120,7 +139,7 @@ simd fn Table.pack(self, notes: [Note], start: Size) -> Strip fails UnknownNote 
     }
 
     for note in notes[at..].first_items(4) {
-      entry = @entries[note.slot()]
+      entry = @entry(note)
       if entry == missing { fail UnknownNote { note, index: start + at } }
       writer.add(entry & ~255, entry % 256)
       at += 1
