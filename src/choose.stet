@@ -14,7 +14,7 @@ const generosities: List<u8> = [4, 6, 8, 9, 10, 11, 12, 13, 14, 16, 20]
 // Returns a word for each count, shortest first. The counts have to be in order, largest first.
 pub fn choose_words(counts: [Size]) -> List<Codeword> {
   require counts.size <= 1 << max_word_size
-  tested claim result.size == counts.size and is_shortest_first(result)
+  claim result.size == counts.size and is_shortest_first(result)
 
   // With no generosity, every word has the same size, which is the least that has enough of them.
   total = counts.sum(count => i128(count))
@@ -22,24 +22,36 @@ pub fn choose_words(counts: [Size]) -> List<Codeword> {
   var best = Plan { packed_size: total * equal_size }, free = FreeWords()
   best.words_by_size[equal_size] = counts.size
   for generosity in generosities {
-    if plan(edit free, counts, total, generosity, best.packed_size) is some(better) {
+    if make_plan(edit free, counts, total, generosity, best.packed_size) is some(better) {
       best = better
     }
   }
 
+  hand_out(edit free, best, counts.size)
+}
+
+fn hand_out(edit free: FreeWords, plan: Plan, count: Size) -> List<Codeword> {
+  claim result.size == count and is_shortest_first(result)
+
   var words = List<Codeword>()
-  words.reserve_exact(counts.size)
+  words.reserve_exact(count)
   free.reset()
   for size in 1..=max_word_size {
-    if words.size == counts.size { break }
+    invariant free.size == size - 1 and is_shortest_first(words)
+    invariant every word in words { word.size < size }
 
     free.lengthen()
-    for _ in 0..best.words_by_size[size] {
+    for _ in 0..plan.words_by_size[size] {
+      invariant free.size == size and is_shortest_first(words)
+      invariant every word in words { word.size <= size }
+
       words.push(free.take_lowest() else panic("the plan found this word free"))
     }
+
+    if words.size == count { return words }
   }
 
-  words
+  panic("a plan has a word for every note")
 }
 
 // How many words of each size to hand out, and how many bits the tune then takes.
@@ -52,7 +64,13 @@ pub spec fn is_shortest_first(words: [Codeword]) -> Bool {
 }
 
 // Returns none if the words run out, or as soon as it's clear that the plan can't beat `to_beat`.
-fn plan(edit free: FreeWords, counts: [Size], total: i128, generosity: u8, to_beat: i128) -> Plan? {
+fn make_plan(
+  edit free: FreeWords,
+  counts: [Size],
+  total: i128,
+  generosity: u8,
+  to_beat: i128,
+) -> Plan? {
   var words_by_size: [Size; max_word_size + 1] = [0; max_word_size + 1]
   var served = 0, clear_starts = 1 << max_word_size, packed_size = i128(0), waiting_total = total
   earning_count = 8 * total / generosity

@@ -1,9 +1,9 @@
 // The plain version hands out every word for every generosity, and then compares the results.
 fn plain_words(counts: [Size]) -> List<Codeword> {
   // With no generosity, every word has the same size, which is the least that has enough of them.
-  var best = hand_out(counts, 0) else panic("words of one size never clash")
+  var best = plain_hand_out(counts, 0) else panic("words of one size never clash")
   for generosity in [4, 6, 8, 9, 10, 11, 12, 13, 14, 16, 20] {
-    words = hand_out(counts, u8(generosity)) else continue
+    words = plain_hand_out(counts, u8(generosity)) else continue
     if packed_size(counts, words) < packed_size(counts, best) { best = words }
   }
 
@@ -11,7 +11,7 @@ fn plain_words(counts: [Size]) -> List<Codeword> {
 }
 
 // Returns none if the words run out.
-fn hand_out(counts: [Size], generosity: u8) -> List<Codeword>? {
+fn plain_hand_out(counts: [Size], generosity: u8) -> List<Codeword>? {
   total = counts.sum(count => i128(count))
   var words = List<Codeword>(), free = FreeWords(), clear_starts = 1 << max_word_size
   for size in 1..=max_word_size {

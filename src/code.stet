@@ -24,31 +24,51 @@ pub fn Code.for_tune(tune: [Note]) -> Code { Code.from_ranked(rank_notes(tune)) 
 // Builds a code from how often each note occurs. A note whose count is 0 gets a word too. The order
 // of the counts makes no difference, and the code's `words` list the commonest note first.
 pub fn Code.from_counts(counts: Map<Note, Size>) -> Code {
-  tested claim every note, _ in counts { result.words.has(note) }
-  tested claim every note, count in counts {
+  claim every note, _ in counts { result.words.has(note) }
+  claim every note, count in counts {
     every other, other_count in counts {
       count <= other_count or result.words[note].size <= result.words[other].size
     }
   }
 
-  var ranked = counts.map((note, count) => Tally { note, count })
-  ranked.sort_by(tally => (-tally.count, tally.note.order()))
-  Code.from_ranked(ranked)
+  var ranked = counts.entry_list()
+  ranked.sort_by(entry => (-entry.value, entry.key.order()))
+  Code.from_ranked(ranked.map(entry => Tally { note: entry.key, count: entry.value }))
 }
 
 // The notes have to be different, with the commonest first.
 fn Code.from_ranked(ranked: [Tally]) -> Code {
+  claim every tally in ranked { result.words.has(tally.note) }
+  claim if are_different(ranked) {
+    every i in 0..ranked.size {
+      every j in 0..i {
+        result.words[ranked[j].note].size <= result.words[ranked[i].note].size
+      }
+    }
+  }
+
   chosen = choose_words(ranked.map(tally => tally.count))
 
   var words = Map<Note, Codeword>(), plays: Plays = [0.0; max_word_size + 1]
   words.reserve(ranked.size)
   for rank, tally in ranked {
+    invariant every i in 0..rank { words.has(ranked[i].note) }
+    invariant if are_different(ranked) {
+      every i in 0..rank { words.get(ranked[i].note) == chosen[i] }
+    }
+
     words[tally.note] = chosen[rank]
     plays[chosen[rank].size] += F64(max(tally.count, 1))
   }
 
   Code.with_width(words, best_width(plays)) catch clash {
     panic("only free words were chosen, but {clash}")
+  }
+}
+
+spec fn are_different(tallies: [Tally]) -> Bool {
+  every i in 0..tallies.size {
+    every j in 0..i { tallies[j].note != tallies[i].note }
   }
 }
 
@@ -89,10 +109,14 @@ pub fn Code.pack(self, tune: [Note]) -> Strip fails UnknownNote { pack.pack(@wor
 // A quick check, which uses a table with a slot for the bits of every word there could be. It
 // returns false if the table would be too large to be worth it.
 fn is_clearly_two_way(words: Map<Note, Codeword>) -> Bool {
-  tested claim if result { is_two_way(words) }
+  claim if result { is_two_way(words) }
 
   var shortest: WordSize = max_word_size, longest: WordSize = 1
   for _, word in words {
+    invariant every done, its_word in words {
+      _rest.has(done) or shortest <= its_word.size <= longest
+    }
+
     (shortest, longest) = (min(shortest, word.size), max(longest, word.size))
   }
 
@@ -101,12 +125,30 @@ fn is_clearly_two_way(words: Map<Note, Codeword>) -> Bool {
   // If two words have the same bits, one ends the other, so a slot never needs more than one size.
   var sizes = List.filled(1 << longest, u8(0))
   for _, word in words {
+    invariant sizes.size == 1 << longest
+    invariant every done, its_word in words {
+      _rest.has(done) or sizes.get(its_word.bits) == its_word.size
+    }
+
+    invariant every done, its_word in words {
+      every other, other_word in words {
+        _rest.has(done) or _rest.has(other) or other == done or other_word.bits != its_word.bits
+      }
+    }
+
     if sizes[word.bits] != 0 { return false }
     sizes[word.bits] = word.size
   }
 
   for _, whole in words {
+    invariant every done, its_word in words {
+      _rest.has(done)
+        or every _, part in words { part == its_word or not begins_or_ends(part, its_word) }
+    }
+
     for size in shortest..whole.size {
+      invariant every _, part in words { part.size >= size or not begins_or_ends(part, whole) }
+
       if sizes[whole.first(size).bits] == size or sizes[whole.last(size).bits] == size {
         return false
       }

@@ -17,7 +17,7 @@ inline fn Block.remove(edit self, words: u64) {
 
 // The blocks cover every word of this size.
 pub type FreeWords {
-  size: u8 = 0,
+  pub readonly size: u8 = 0,
   blocks: List<Block> = [Block {}],
   first_block: Size = 0,  // No block before this one has a free word.
 } where size <= max_word_size and blocks.size >= 1

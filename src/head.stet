@@ -50,8 +50,8 @@ pub ForwardHead is Iterator {
     claim never panics
     claim never allocates
     claim terminates
-    tested claim (succeeds and result is none) == (old @position == @strip.bit_count)
-    tested claim if succeeds and result is not none {
+    claim (succeeds and result is none) == (old @position == @strip.bit_count)
+    claim if succeeds and result is not none {
       @position > old @position
     } else {
       @position == old @position
@@ -105,8 +105,8 @@ pub BackwardHead is Iterator {
     claim never panics
     claim never allocates
     claim terminates
-    tested claim (succeeds and result is none) == (old @position == 0)
-    tested claim if succeeds and result is not none {
+    claim (succeeds and result is none) == (old @position == 0)
+    claim if succeeds and result is not none {
       @position < old @position
     } else {
       @position == old @position

@@ -29,16 +29,22 @@ internal spec fn Strip.bit(self, at: Int) -> Int {
   if 0 <= at < @bit_count { Int((@bytes[at / 8] >> (7 - at % 8)) & 1) } else { 0 }
 }
 
+// Whether these are the strip's 64 bits from `start` on, with zeros where there's no strip.
+spec fn Strip.shows(self, start: Int, bits: u64) -> Bool {
+  every i in 0..64 { Int((bits >> (63 - i)) & 1) == @bit(start + i) }
+}
+
 // A window is 64 bits that are read at once. This many at the head's end of it come from the strip.
 pub const window_size = 57
 
 // Returns the bits that follow the position, from the highest bit down, with zeros in place of any
 // that are off the strip.
 internal inline fn Strip.window_after(self, position: Size) -> u64 {
-  tested claim every i in 0..window_size { Int((result >> (63 - i)) & 1) == @bit(position + i) }
+  claim every i in 0..window_size { Int((result >> (63 - i)) & 1) == @bit(position + i) }
 
   at = position / 8
   bits = if position + 64 <= @bit_count { @bytes.load_be64(at) } else { @load_near_edge(at) }
+  prove @shows(8 * at, bits)
   bits <<% (position % 8)
 }
 
@@ -46,24 +52,34 @@ internal inline fn Strip.window_after(self, position: Size) -> u64 {
 // that are off the strip.
 internal inline fn Strip.window_before(self, position: Size) -> u64 {
   require position <= @bit_count
-  tested claim every i in 0..window_size { Int((result >> i) & 1) == @bit(position - 1 - i) }
+  claim every i in 0..window_size { Int((result >> i) & 1) == @bit(position - 1 - i) }
 
   at = ((position - 1) >> 3) - 7
   bits = if position >= 64 { @bytes.load_be64(at) } else { @load_near_edge(at) }
+  prove every i in 0..64 {
+    8 * at + i >= position or Int((bits >> (63 - i)) & 1) == @bit(8 * at + i)
+  }
+
   bits >> (-position & 7)
 }
 
 // Reads eight bytes one at a time, where some of their bits may be off the strip.
 fn Strip.load_near_edge(self, at: Int) -> u64 {
   require -8 <= at <= 1 << 56
+  claim @shows(8 * at, result)
 
   var bits = u64(0)
-  for i in max(at, 0)..min(at + 8, @bytes.size) {
-    padding = max(8 * i + 8 - @bit_count, 0)
-    bits |= (u64(@bytes[i]) >> padding) << (8 * (at + 7 - i) + padding)
-  }
-
+  for k in 0..8 { bits = (bits <<% 8) | @byte_at(at + k) }
   bits
+}
+
+// Returns a byte with zeros in place of any bits that are off the strip.
+inline fn Strip.byte_at(self, at: Int) -> u8 {
+  claim every i in 0..8 { Int((result >> (7 - i)) & 1) == @bit(8 * at + i) }
+
+  byte = @bytes.get(at) else return 0
+  padding = max(8 * at + 8 - @bit_count, 0)
+  (byte >> padding) << padding
 }
 
 internal fn Strip.empty() -> Strip { Strip { bytes: [], bit_count: 0 } }
