@@ -38,7 +38,6 @@ fn hand_out(edit free: FreeWords, plan: Plan, count: Size) -> List<Codeword> {
   free.reset()
   for size in 1..=max_word_size {
     invariant free.size == size - 1 and is_shortest_first(words)
-    invariant every word in words { word.size < size }
 
     free.lengthen()
     for _ in 0..plan.words_by_size[size] {

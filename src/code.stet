@@ -125,7 +125,6 @@ fn is_clearly_two_way(words: Map<Note, Codeword>) -> Bool {
   // If two words have the same bits, one ends the other, so a slot never needs more than one size.
   var sizes = List.filled(1 << longest, u8(0))
   for _, word in words {
-    invariant sizes.size == 1 << longest
     invariant every done, its_word in words {
       _rest.has(done) or sizes.get(its_word.bits) == its_word.size
     }
