@@ -1,6 +1,6 @@
 // Packs made-up tunes of ten million notes, plays each both ways at once, and prints the times.
 
-import crabcanon { BackwardHead, Code, ForwardHead, Note }
+import crabcanon { BackwardHead, Code, ForwardHead, Note, UnknownNote }
 import random
 
 const tune_size = 10_000_000
@@ -8,7 +8,7 @@ const tune_size = 10_000_000
 // The spec asks for seconds. This is loose enough for a busy machine.
 const time_limit = 10s
 
-type Failed = wrong_note(Int) | extra_note | too_slow(Duration)
+type Failed = wrong_note(Int) | extra_note | wrong_code | wrong_refusal | too_slow(Duration)
 
 // Wanders by small steps, mostly near middle C and in short notes.
 fn melody() -> List<Note> {
@@ -59,7 +59,27 @@ fn pack_and_play(name: Str, tune: [Note]) {
   if played - started > time_limit { fail Failed.too_slow(played - started) }
 }
 
+// A long tune is counted and packed on all cores, which only a built program does.
+fn check_cores(take tune: List<Note>) {
+  var counts = Map<Note, Size>()
+  for note in tune { counts.get_or_insert(note, 0) += 1 }
+  code = Code.for_tune(tune)
+  if code.words.entry_list() != Code.from_counts(counts).words.entry_list() {
+    fail Failed.wrong_code
+  }
+
+  first = UnknownNote { note: Note.rest(255), index: 5_000_001 }
+  for index in first.index..tune.size by 1000 { tune[index] = first.note }
+  _ = code.pack(tune) catch error {
+    if error == first { return }
+    fail Failed.wrong_refusal
+  }
+
+  fail Failed.wrong_refusal
+}
+
 fn main() {
+  check_cores(melody())
   pack_and_play("melody", melody())
   pack_and_play("noise", noise())
   pack_and_play("drone", drone())
