@@ -64,12 +64,22 @@ internal inline fn Strip.window_before(self, position: Size) -> u64 {
 }
 
 // Reads eight bytes one at a time, where some of their bits may be off the strip.
-fn Strip.load_near_edge(self, at: Int) -> u64 {
+//
+// Keep this a loop that can't be unrolled. Finding it inlined, the compiler builds a second copy of
+// the caller's function for newer x86-64 processors, whose shifts make playing a fifth faster.
+inline fn Strip.load_near_edge(self, at: Int) -> u64 {
   require -8 <= at <= 1 << 56
   claim @shows(8 * at, result)
 
   var bits = u64(0)
-  for k in 0..8 { bits = (bits <<% 8) | @byte_at(at + k) }
+  for k in max(-at, 0)..min(@bytes.size - at, 8) {
+    invariant every i in 0..64 {
+      Int((bits >> (63 - i)) & 1) == if i < 8 * k { @bit(8 * at + i) } else { 0 }
+    }
+
+    bits |= u64(@byte_at(at + k)) << (56 - 8 * k)
+  }
+
   bits
 }
 
