@@ -138,7 +138,8 @@ pub BackwardHead is Iterator {
 data Step { note: Note, size: WordSize, window: u64 }
 
 // Reads a word of any size, at any distance from the ends. Returns none if the bits form no word.
-fn step_carefully(code: Code, strip: Strip, position: Size, direction: Direction) -> Step? {
+// It's inlined so that a caller's loop has `load_near_edge` in it, whose comment says why.
+inline fn step_carefully(code: Code, strip: Strip, position: Size, direction: Direction) -> Step? {
   require position <= strip.bit_count
   claim if result is some(step) {
     step.size <= if direction is :forward { strip.bit_count - position } else { position }

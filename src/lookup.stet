@@ -108,7 +108,7 @@ pub inline fn Lookup.note_at(self, window: u64, size: WordSize, direction: Direc
 }
 
 // Finds the word at the head's end of the window, however long it is.
-pub fn Lookup.find(self, window: u64, direction: Direction) -> Found? {
+pub inline fn Lookup.find(self, window: u64, direction: Direction) -> Found? {
   size = @size_at(window, direction)
   if size != unknown {
     return Found { note: @note_at(window, size, direction), size }
