@@ -1,7 +1,7 @@
 // A code gives each of its notes a codeword.
 
 import ./choose { choose_words }
-import ./codeword { Codeword, WordSize, begins_or_ends, max_word_size }
+import ./codeword { Codeword, WordSize, begins_or_ends, is_two_way, max_word_size }
 import ./count { Tally, rank_notes }
 import ./lookup { Lookup, Plays, best_width }
 import ./note { Note }
@@ -10,13 +10,7 @@ import ./strip { Strip }
 
 pub type Code { pub readonly words: Map<Note, Codeword>, internal readonly lookup: Lookup }
   claim is_two_way(@words)
-
-// No note's codeword begins or ends another note's.
-spec fn is_two_way(words: Map<Note, Codeword>) -> Bool {
-  every note, word in words {
-    every other, other_word in words { other == note or not begins_or_ends(other_word, word) }
-  }
-}
+  claim identical(@lookup.words, @words)
 
 // Builds a code for the notes that are in a tune.
 pub fn Code.for_tune(tune: [Note]) -> Code { Code.from_ranked(rank_notes(tune)) }

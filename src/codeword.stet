@@ -1,5 +1,7 @@
 // Codewords, and the rule that lets them be read from either end.
 
+import ./note { Note }
+
 // There are under 2^16 different notes, so this leaves rare ones room to make way for common ones.
 pub const max_word_size = 20
 
@@ -23,6 +25,13 @@ pub spec fn begins_or_ends(part: Codeword, whole: Codeword) -> Bool {
   part.size <= whole.size
     and (part.bits == whole.bits >> (whole.size - part.size)
       or part.bits == whole.bits % (u32(1) << part.size))
+}
+
+// No note's codeword begins or ends another note's.
+pub spec fn is_two_way(words: Map<Note, Codeword>) -> Bool {
+  every note, word in words {
+    every other, other_word in words { other == note or not begins_or_ends(other_word, word) }
+  }
 }
 
 internal fn Codeword.first(self, size: WordSize) -> Codeword {
