@@ -20,6 +20,11 @@ pub fn Codeword.parse(text: Str) -> Codeword? {
   Codeword { bits: u32(try text.parse_digits(2)), size }
 }
 
+// The word's bit at this distance from its start.
+internal spec fn Codeword.bit(self, at: Int) -> Int {
+  if 0 <= at < @size { Int((@bits >> (@size - 1 - at)) & 1) } else { 0 }
+}
+
 // Whether `part` is the beginning or the end of `whole`, or all of it.
 pub spec fn begins_or_ends(part: Codeword, whole: Codeword) -> Bool {
   part.size <= whole.size

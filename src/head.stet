@@ -7,13 +7,19 @@
 // credit, says that the word is in the tables, in the window and on the strip. When the credit is
 // spent, the window still has the bits for one lookup, which needn't wait for the reload.
 
+part proofs/head
+
 import ./code { Code }
-import ./codeword { WordSize, max_word_size }
-import ./lookup { Direction, Found, most_words_per_window }
+import ./codeword { Codeword, WordSize, begins_or_ends, max_word_size }
+import ./lookup { Direction, Found, is_nearest, most_words_per_window }
 import ./note { Note }
-import ./strip { Strip }
+import ./strip { Strip, window_size }
 
 const max_credit = most_words_per_window * max_word_size
+
+// How many of the strip's bits a window still has: enough for each note that the credit covers,
+// and for one more lookup.
+spec fn bits_left(credit: Int, width: WordSize) -> Int { (credit / max_word_size + 1) * width }
 
 // The bits in front of a head at this position form no codeword, or the strip runs out inside one.
 pub data NoCodeword { position: Size }
@@ -33,13 +39,26 @@ pub type ForwardHead {
   where position <= strip.bit_count
     and credit <= strip.bit_count - position
     and credit <= max_credit
+  claim @credit >= 0 and @credit % max_word_size == 0
+  claim @strip.is_after(@position, @window, bits_left(@credit, @code.lookup.width))
 
-pub fn ForwardHead.new(code: Code, strip: Strip) -> ForwardHead { ForwardHead.at(code, strip, 0) }
+pub fn ForwardHead.new(code: Code, strip: Strip) -> ForwardHead {
+  claim result.position == 0 and identical(result.code, code) and identical(result.strip, strip)
+  claim never panics
+  claim never allocates
+
+  ForwardHead.at(code, strip, 0)
+}
 
 // Carries on from a position that either kind of head had on this strip. From any other position,
 // the head may start inside a word, and play notes that weren't written.
 pub fn ForwardHead.at(code: Code, strip: Strip, position: Size) -> ForwardHead {
   require position <= strip.bit_count
+  claim result.position == position
+    and identical(result.code, code)
+    and identical(result.strip, strip)
+  claim never panics
+  claim never allocates
 
   ForwardHead { code, strip, position, window: strip.window_after(position) }
 }
@@ -55,6 +74,27 @@ pub ForwardHead is Iterator {
       @position > old @position
     } else {
       @position == old @position
+    }
+
+    // It plays a note only if it has just passed over that note's word.
+    claim if succeeds and result is some(note) {
+      @code.words.get(note) is some(word)
+        and @strip.spells(word, old @position)
+        and @position == old @position + word.size
+    }
+
+    // If a note's word is next on the strip, it plays that note.
+    claim every note, word in @code.words {
+      if @strip.spells(word, old @position) { succeeds and result == note }
+    }
+
+    claim if fails error { error.position == @position }
+    claim identical(@code, old @code) and identical(@strip, old @strip)
+
+    proof {
+      words_after(@code, @strip, @position, @window, bits_left(@credit, @code.lookup.width))
+      words_after(@code, @strip, @position, @strip.window_after(@position), window_size)
+      one_word_nearest(@code, @strip.window_after(@position), :forward)
     }
 
     lookup = @code.lookup
@@ -74,6 +114,7 @@ pub ForwardHead is Iterator {
       credit = Int(lookup.words_per_window) * max_word_size
     }
 
+    proof shift_after(@strip, @position, window, bits_left(credit, lookup.width), size)
     (@position, @window, @credit) = (@position + size, window <<% size, credit - max_word_size)
     lookup.note_at(window, size, :forward)
   }
@@ -87,14 +128,27 @@ pub type BackwardHead {
   window: u64,
   credit: Int = 0,
 } where position <= strip.bit_count and credit <= position and credit <= max_credit
+  claim @credit >= 0 and @credit % max_word_size == 0
+  claim @strip.is_before(@position, @window, bits_left(@credit, @code.lookup.width))
 
 pub fn BackwardHead.new(code: Code, strip: Strip) -> BackwardHead {
+  claim result.position == strip.bit_count
+    and identical(result.code, code)
+    and identical(result.strip, strip)
+  claim never panics
+  claim never allocates
+
   BackwardHead.at(code, strip, strip.bit_count)
 }
 
 // Carries on from a position, as ForwardHead.at does.
 pub fn BackwardHead.at(code: Code, strip: Strip, position: Size) -> BackwardHead {
   require position <= strip.bit_count
+  claim result.position == position
+    and identical(result.code, code)
+    and identical(result.strip, strip)
+  claim never panics
+  claim never allocates
 
   BackwardHead { code, strip, position, window: strip.window_before(position) }
 }
@@ -110,6 +164,27 @@ pub BackwardHead is Iterator {
       @position < old @position
     } else {
       @position == old @position
+    }
+
+    // It plays a note only if it has just passed over that note's word.
+    claim if succeeds and result is some(note) {
+      @code.words.get(note) is some(word)
+        and @strip.spells(word, @position)
+        and @position == old @position - word.size
+    }
+
+    // If a note's word is next on the strip, it plays that note.
+    claim every note, word in @code.words {
+      if @strip.spells(word, old @position - word.size) { succeeds and result == note }
+    }
+
+    claim if fails error { error.position == @position }
+    claim identical(@code, old @code) and identical(@strip, old @strip)
+
+    proof {
+      words_before(@code, @strip, @position, @window, bits_left(@credit, @code.lookup.width))
+      words_before(@code, @strip, @position, @strip.window_before(@position), window_size)
+      one_word_nearest(@code, @strip.window_before(@position), :backward)
     }
 
     lookup = @code.lookup
@@ -129,9 +204,15 @@ pub BackwardHead is Iterator {
       credit = Int(lookup.words_per_window) * max_word_size
     }
 
+    proof shift_before(@strip, @position, window, bits_left(credit, lookup.width), size)
     (@position, @window, @credit) = (@position - size, window >> size, credit - max_word_size)
     lookup.note_at(window, size, :backward)
   }
+}
+
+// Whether the word is what a head at this position comes to next.
+spec fn is_next(word: Codeword, strip: Strip, position: Int, direction: Direction) -> Bool {
+  strip.spells(word, if direction is :forward { position } else { position - word.size })
 }
 
 // A word that was read, and the window that's left after it.
@@ -145,14 +226,42 @@ inline fn step_carefully(code: Code, strip: Strip, position: Size, direction: Di
     step.size <= if direction is :forward { strip.bit_count - position } else { position }
   }
 
+  claim if result is some(step) {
+    code.words.get(step.note) is some(word)
+      and word.size == step.size
+      and is_next(word, strip, position, direction)
+  } else {
+    every _, word in code.words { not is_next(word, strip, position, direction) }
+  }
+
+  claim if result is some(step) {
+    if direction is :forward {
+      strip.is_after(position + step.size, step.window, max_word_size)
+    } else {
+      strip.is_before(position - step.size, step.window, max_word_size)
+    }
+  }
+
   if direction is :forward {
     window = strip.window_after(position)
+    proof words_after(code, strip, position, window, window_size)
     Found { note, size } = try code.lookup.find(window, direction)
+    proof {
+      one_word_nearest(code, window, direction)
+      shift_after(strip, position, window, window_size, size)
+    }
+
     if size > strip.bit_count - position { return none }
     Step { note, size, window: window <<% size }
   } else {
     window = strip.window_before(position)
+    proof words_before(code, strip, position, window, window_size)
     Found { note, size } = try code.lookup.find(window, direction)
+    proof {
+      one_word_nearest(code, window, direction)
+      shift_before(strip, position, window, window_size, size)
+    }
+
     if size > position { return none }
     Step { note, size, window: window >> size }
   }

@@ -1,5 +1,7 @@
 // A strip of bits, which may end partway through a byte.
 
+import ./codeword { Codeword }
+
 // Each byte is filled from its highest bit down. Any bits that are left over in the last byte
 // aren't part of the strip.
 pub type Strip { pub readonly bytes: List<u8>, pub readonly bit_count: Size }
@@ -27,6 +29,22 @@ pub fn Strip.from_bytes(take bytes: List<u8>, bit_count: Size) -> Strip fails Wr
 // The bit at this distance from the start, or 0 if that's off the strip.
 internal spec fn Strip.bit(self, at: Int) -> Int {
   if 0 <= at < @bit_count { Int((@bytes[at / 8] >> (7 - at % 8)) & 1) } else { 0 }
+}
+
+// Whether the whole word is on the strip, starting at this position.
+internal spec fn Strip.spells(self, word: Codeword, start: Int) -> Bool {
+  0 <= start <= @bit_count - word.size
+    and every i in 0..word.size { @bit(start + i) == word.bit(i) }
+}
+
+// Whether the window's highest `count` bits are those that follow the position.
+internal spec fn Strip.is_after(self, position: Int, window: u64, count: Int) -> Bool {
+  count <= 64 and every i in 0..count { Int((window >> (63 - i)) & 1) == @bit(position + i) }
+}
+
+// Whether its lowest `count` bits are those that precede the position.
+internal spec fn Strip.is_before(self, position: Int, window: u64, count: Int) -> Bool {
+  count <= 64 and every i in 0..count { Int((window >> i) & 1) == @bit(position - 1 - i) }
 }
 
 // Whether these are the strip's 64 bits from `start` on, with zeros where there's no strip.
