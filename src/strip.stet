@@ -1,5 +1,7 @@
 // A strip of bits, which may end partway through a byte.
 
+part proofs/strip
+
 import ./codeword { Codeword }
 
 // Each byte is filled from its highest bit down. Any bits that are left over in the last byte
@@ -29,6 +31,18 @@ pub fn Strip.from_bytes(take bytes: List<u8>, bit_count: Size) -> Strip fails Wr
 // The bit at this distance from the start, or 0 if that's off the strip.
 internal spec fn Strip.bit(self, at: Int) -> Int {
   if 0 <= at < @bit_count { Int((@bytes[at / 8] >> (7 - at % 8)) & 1) } else { 0 }
+}
+
+// All of the strip's bits, in order.
+internal spec fn Strip.bit_list(self) -> [Int] {
+  claim result.size == @bit_count and every at in 0..result.size { result[at] == @bit(at) }
+
+  range_list(0, @bit_count).map(at => @bit(at))
+}
+
+// Whether the rest of the last byte is zeros.
+internal spec fn Strip.has_clean_end(self) -> Bool {
+  @bit_count % 8 == 0 or @bytes[@bit_count / 8] <<% (@bit_count % 8) == 0
 }
 
 // Whether the whole word is on the strip, starting at this position.
@@ -116,8 +130,11 @@ internal fn Strip.reserve(edit self, byte_count: Size) { @bytes.reserve_exact(by
 
 internal fn Strip.shrink_to_fit(edit self) { @bytes.shrink_to_fit() }
 
-// Adds another strip's bits after these. The rest of each one's last byte has to be zeros.
+// Adds another strip's bits after these.
 internal simd fn Strip.append(edit self, more: Strip) {
+  proved require @has_clean_end() and more.has_clean_end()
+  claim @bit_list() == (old self).bit_list() + more.bit_list() and @has_clean_end()
+
   used = u8(@bit_count % 8)
   start = @bit_count / 8
   @bit_count += more.bit_count
@@ -126,11 +143,20 @@ internal simd fn Strip.append(edit self, more: Strip) {
   edit out = @bytes[start..][..more.bytes.size + 1]
   if more.bytes.last() is some(last) {
     out[0] |= more.bytes[0] >> used
-    for i in 1..more.bytes.size { out[i] = straddle(more.bytes[i - 1], more.bytes[i], used) }
+    spec first = out[0]
+    for i in 1..more.bytes.size {
+      invariant out[0] == first
+      invariant every k in 1..i { out[k] == straddle(more.bytes[k - 1], more.bytes[k], used) }
+
+      out[i] = straddle(more.bytes[i - 1], more.bytes[i], used)
+    }
+
     out[more.bytes.size] = straddle(last, 0, used)
   }
 
   @bytes.truncate((@bit_count + 7) / 8)
+  prove is_joined(self, old self, more)
+  proof joined_bytes_have_both(self, old self, more)
 }
 
 // The last `count` bits of one byte, and then the first bits of the next.
@@ -150,26 +176,71 @@ pub type Writer {
   pending: u64 = 0,    // The unfinished byte, in the highest bits.
   pending_size: u64 = 0,
 } where pending_size < 8
+  claim @finished + 8 <= @bytes.size
+  claim @pending <<% @pending_size == 0 and @bytes[@finished] == @pending >> 56
+
+pub spec fn Writer.bit_count(self) -> Int { 8 * @finished + Int(@pending_size) }
+
+// The most bits that it can hold.
+pub spec fn Writer.room(self) -> Int { 8 * (@bytes.size - 8) + 7 }
+
+// The bits that have been written.
+pub spec fn Writer.bit_list(self) -> [Int] {
+  claim result.size == @bit_count()
+    and every at in 0..result.size { result[at] == bit_in(@bytes, at) }
+
+  range_list(0, @bit_count()).map(at => bit_in(@bytes, at))
+}
+
+spec fn bit_in(bytes: [u8], at: Int) -> Int {
+  if 0 <= at < 8 * bytes.size { Int((bytes[at / 8] >> (7 - at % 8)) & 1) } else { 0 }
+}
+
+// The first bits of a run, from its highest down.
+pub spec fn highest_bits(run: u64, count: Int) -> [Int] {
+  require 0 <= count <= 64
+  claim result.size == count and every i in 0..count { result[i] == Int((run >> (63 - i)) & 1) }
+
+  range_list(0, count).map(i => Int((run >> (63 - i)) & 1))
+}
 
 // There are eight spare bytes, so that even the last run can be written with one 64-bit store.
 pub fn Writer.new(room_in_bits: Size) -> Writer {
+  claim result.bit_list().is_empty() and result.room() >= room_in_bits
+
   Writer { bytes: List.filled(room_in_bits / 8 + 8, u8(0)) }
 }
 
-// Adds the highest `size` bits of the run, whose others have to be zeros. It writes the unfinished
-// byte again along with them, which is faster than a branch on whether a byte has filled up.
+// Adds the highest `size` bits of the run. It writes the unfinished byte again along with them,
+// which is faster than a branch on whether a byte has filled up.
 pub inline fn Writer.add(edit self, run: u64, size: u64) {
   require size <= max_run_size
+  proved require run <<% size == 0 and @bit_count() + size <= @room()
+  claim @bit_list() == (old self).bit_list() + highest_bits(run, Int(size))
+    and @room() == (old self).room()
 
   bits = @pending | (run >> @pending_size)
   bit_count = @pending_size + size
   @bytes.store_be64(@finished, bits)
+  proof stored_bits(@bytes, @finished, bits)
+  proof merged_bits(@pending, @pending_size, run, size)
+  prove every at in 0..8 * @finished { bit_in(@bytes, at) == bit_in(old @bytes, at) }
+  prove every at in 8 * @finished..(old self).bit_count() {
+    bit_in(@bytes, at) == bit_in(old @bytes, at)
+  }
+
+  prove every i in 0..Int(size) {
+    bit_in(@bytes, (old self).bit_count() + i) == Int((run >> (63 - i)) & 1)
+  }
+
   @finished += Int(bit_count / 8)
   @pending = bits <<% (bit_count & ~7)
   @pending_size = bit_count % 8
 }
 
 pub fn Writer.finish(take self) -> Strip {
+  claim result.bit_list() == (old self).bit_list() and result.has_clean_end()
+
   bit_count = 8 * @finished + Int(@pending_size)
   var bytes = take @bytes
   bytes.truncate((bit_count + 7) / 8)

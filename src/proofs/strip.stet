@@ -1,0 +1,70 @@
+// Lemmas for writing a strip.
+
+part of strip
+
+proof fn stored_bits(bytes: [u8], start: Size, bits: u64) {
+  require start + 8 <= bytes.size, bytes.load_be64(start) == bits
+  claim every k in 0..8 { bytes[start + k] == u8.wrap(bits >> (56 - 8 * k)) }
+  claim every at in 8 * start..8 * start + 64 {
+    bit_in(bytes, at) == Int((bits >> (63 - (at - 8 * start))) & 1)
+  }
+}
+
+proof fn merged_bits(first: u64, first_size: u64, second: u64, second_size: u64) {
+  require first_size < 8,
+    second_size <= max_run_size,
+    first <<% first_size == 0,
+    second <<% second_size == 0
+
+  spec both = first | (second >> first_size)
+  claim both <<% (first_size + second_size) == 0
+  claim every i in 0..8 {
+    i >= first_size or (both >> (63 - i)) & 1 == (first >> (63 - i)) & 1
+  }
+
+  claim every i in 0..56 {
+    (both >> (63 - first_size - i)) & 1 == (second >> (63 - i)) & 1
+  }
+}
+
+spec fn Strip.byte(self, at: Int) -> u8 { @bytes.get(at) else 0 }
+
+// What `append` leaves in each byte.
+spec fn is_joined(both: Strip, first: Strip, second: Strip) -> Bool {
+  start = first.bit_count / 8
+  used = u8(first.bit_count % 8)
+  both.bit_count == first.bit_count + second.bit_count and every at in 0..both.bytes.size {
+    both.bytes[at]
+      == first.byte(at) | straddle(second.byte(at - start - 1), second.byte(at - start), used)
+  }
+}
+
+proof fn clean_bits(strip: Strip, at: Int) {
+  require strip.has_clean_end()
+  claim strip.bit(at) == Int((strip.byte(at.floor_div(8)) >> (7 - at.floor_mod(8))) & 1)
+}
+
+proof fn joined_bit(both: Strip, first: Strip, second: Strip, at: Int) {
+  require first.has_clean_end(),
+    second.has_clean_end(),
+    is_joined(both, first, second),
+    0 <= at < 8 * both.bytes.size
+  claim bit_in(both.bytes, at)
+    == if at < first.bit_count { first.bit(at) } else { second.bit(at - first.bit_count) }
+
+  clean_bits(first, at)
+  clean_bits(second, at - first.bit_count)
+  cases first.bit_count % 8
+}
+
+proof fn joined_bytes_have_both(both: Strip, first: Strip, second: Strip) {
+  require first.has_clean_end(), second.has_clean_end(), is_joined(both, first, second)
+  claim both.bit_list() == first.bit_list() + second.bit_list()
+  claim both.has_clean_end()
+  prove every at in 0..8 * both.bytes.size {
+    bit_in(both.bytes, at)
+      == if at < first.bit_count { first.bit(at) } else { second.bit(at - first.bit_count) }
+  } by {
+    joined_bit(both, first, second, at)
+  }
+}
