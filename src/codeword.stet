@@ -25,6 +25,12 @@ internal spec fn Codeword.bit(self, at: Int) -> Int {
   if 0 <= at < @size { Int((@bits >> (@size - 1 - at)) & 1) } else { 0 }
 }
 
+internal spec fn Codeword.bit_list(self) -> [Int] {
+  claim result.size == @size and every at in 0..result.size { result[at] == @bit(at) }
+
+  range_list(0, @size).map(at => @bit(at))
+}
+
 // Whether `part` is the beginning or the end of `whole`, or all of it.
 pub spec fn begins_or_ends(part: Codeword, whole: Codeword) -> Bool {
   part.size <= whole.size

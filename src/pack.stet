@@ -4,10 +4,12 @@
 // played. The words for a few notes are found in the code's Map, and more notes are worth making a
 // table for. A long tune is packed in pieces, on all cores.
 
+part proofs/pack
+
 import parallel
 import ./codeword { Codeword, max_word_size }
 import ./note { Note }
-import ./strip { Strip, Writer, max_run_size }
+import ./strip { Strip, Writer, highest_bits, max_run_size }
 
 // The code has no word for the note at this index of the tune.
 pub data UnknownNote { note: Note, index: Size }
@@ -16,6 +18,35 @@ pub UnknownNote is Shown {
   fn text(self) -> Text {
     "the code has no word for {@note}, at index {@index} of the tune"
   }
+}
+
+// The bits of the notes' words, one word after another.
+pub spec fn spelled(words: Map<Note, Codeword>, notes: [Note]) -> [Int] {
+  notes.flat_map(note => if words.get(note) is some(word) { word.bit_list() } else { [] })
+}
+
+// Whether the strip has the notes' words and nothing else, and then zeros to the end of its byte.
+pub spec fn is_packed(words: Map<Note, Codeword>, notes: [Note], strip: Strip) -> Bool {
+  has_words_for(words, notes)
+    and strip.bit_list() == spelled(words, notes)
+    and strip.has_clean_end()
+}
+
+pub spec fn has_words_for(words: Map<Note, Codeword>, notes: [Note]) -> Bool {
+  every note in notes { words.has(note) }
+}
+
+// Whether the note is at this index, and is the first that has no word.
+pub spec fn is_first_unknown(
+  words: Map<Note, Codeword>,
+  notes: [Note],
+  note: Note,
+  index: Int,
+) -> Bool {
+  0 <= index < notes.size
+    and notes[index] == note
+    and not words.has(note)
+    and has_words_for(words, notes[..index])
 }
 
 // Making a table takes about as long as finding this many notes in a Map, and a quarter of its
@@ -40,9 +71,19 @@ pub fn pack(words: Map<Note, Codeword>, tune: [Note]) -> Strip fails UnknownNote
 }
 
 fn pack_by_map(words: Map<Note, Codeword>, tune: [Note]) -> Strip fails UnknownNote {
+  claim if succeeds { is_packed(words, tune, result) }
+  claim if fails error { is_first_unknown(words, tune, error.note, error.index) }
+  claim never panics
+
   var writer = Writer(tune.size * max_word_size)
   for index, note in tune {
+    invariant has_words_for(words, tune[..index])
+      and writer.bit_list() == spelled(words, tune[..index])
+    invariant writer.bit_count() <= index * max_word_size
+      and writer.room() >= tune.size * max_word_size
+
     word = words.get(note) else fail UnknownNote { note, index }
+    proof spelled_in_parts(words, tune, index, index + 1)
     writer.add(leading(word), word.size)
   }
 
@@ -50,15 +91,36 @@ fn pack_by_map(words: Map<Note, Codeword>, tune: [Note]) -> Strip fails UnknownN
 }
 
 // The word's bits, followed by zeros.
-inline fn leading(word: Codeword) -> u64 { u64(word.bits) <<% (64 - word.size) }
+inline fn leading(word: Codeword) -> u64 {
+  claim highest_bits(result, word.size) == word.bit_list() and result <<% word.size == 0
+
+  u64(word.bits) <<% (64 - word.size)
+}
 
 // An entry has a note's word in its highest bits, and the word's size in its lowest byte. So an
 // entry can be used as it is both to shift by and to merge, and the sum of a few has their total
 // size.
 //
 // There's a row of entries for each length of note in the code. All other lengths share row 0.
-type Table { entries: List<u64>, row_starts: [u16; 256], longest: u8 }
-  where every start in row_starts { start + row_size <= entries.size }
+type Table {
+  words: ProofOnly<Map<Note, Codeword>>,
+  entries: List<u64>,
+  row_starts: [u16; 256],
+  longest: u8,
+} where every start in row_starts { start + row_size <= entries.size }
+  claim every note: Note {
+    @entries.get(place_of(@row_starts, note)) == entry_for(@words.get(note))
+  }
+  claim every _, word in @words { word.size <= @longest }
+  claim @longest <= max_word_size
+
+spec fn place_of(row_starts: [u16; 256], note: Note) -> Int {
+  Int(row_starts[note.ticks]) + (note.pitch else 128)
+}
+
+spec fn entry_for(known: Codeword?) -> u64 {
+  if known is some(word) { leading(word) | word.size } else { missing }
+}
 
 // Each pitch has a column, and so do rests.
 const row_size = 129
@@ -67,8 +129,16 @@ const row_size = 129
 const missing: u64 = 63
 
 fn Table.new(words: Map<Note, Codeword>) -> Table {
+  claim identical(result.words, words)
+
   var row_starts = [u16(0); 256], size = row_size, longest = u8(0)
   for note, word in words {
+    invariant longest <= max_word_size and are_rows(row_starts, size)
+    invariant size == row_size * (1 + row_starts.count(start => start != 0)) and row_starts[0] == 0
+    invariant every done, its_word in words {
+      _rest.has(done) or (its_word.size <= longest and row_starts[done.ticks] != 0)
+    }
+
     longest = max(longest, word.size)
     if row_starts[note.ticks] == 0 {
       row_starts[note.ticks] = u16(size)
@@ -78,13 +148,25 @@ fn Table.new(words: Map<Note, Codeword>) -> Table {
 
   var entries = List.filled(size, missing)
   for note, word in words {
+    invariant entries.size == size
+    invariant every other: Note {
+      entries.get(place_of(row_starts, other))
+        == if _rest.has(other) { missing } else { entry_for(words.get(other)) }
+    }
+
+    prove every other: Note {
+      other == note or place_of(row_starts, other) != place_of(row_starts, note)
+    }
+
     entries[Int(row_starts[note.ticks]) + (note.pitch else 128)] = leading(word) | word.size
   }
 
-  Table { entries, row_starts, longest }
+  Table { words: proof_only(words), entries, row_starts, longest }
 }
 
 inline fn Table.entry(self, note: Note) -> u64 {
+  claim result == entry_for(@words.get(note))
+
   @entries[Int(@row_starts[note.ticks]) + (note.pitch else 128)]
 }
 
@@ -121,26 +203,53 @@ fn Table.pack_in_pieces(self, tune: [Note], piece_size: Size) -> Strip fails Unk
 
 // `start` is the index of the first of these notes in the whole tune.
 simd fn Table.pack(self, notes: [Note], start: Size) -> Strip fails UnknownNote {
+  claim if succeeds { is_packed(@words, notes, result) }
+  claim if fails error {
+    is_first_unknown(@words, notes, error.note, error.index - start)
+  }
+
+  claim terminates
+
   var writer = Writer(notes.size * @longest), at: Size = 0
   while at < notes.size {
+    invariant has_written(writer, self, notes, at)
+
     // Four words nearly always fit in one run, which also shows that all four notes have words.
     while at < notes.size - 3 {
+      invariant has_written(writer, self, notes, at)
+
       notes.prefetch(at + 512)
       var run = u64(0), sum = u64(0)
       for k in reverse 0..4 {
+        invariant sum % 256 <= missing * u64(4 - k)
+        invariant if sum % 256 <= max_run_size {
+          is_run(@words, notes[at + k..at + 4], run, sum % 256)
+        }
+
         entry = @entry(notes[at + k])
+        proof run_grows(@words, notes[at + k..at + 4], run, sum)
         run = (run >> (entry % 64)) | entry
         sum = sum +% entry
       }
 
       if sum % 256 > max_run_size { break }
+      proof run_fits(writer, self, notes, at, at + 4)
       writer.add(run & ~255, sum % 256)
       at += 4
     }
 
-    for note in notes[at..].first_items(4) {
+    spec first = at
+    for _done, note in notes[at..].first_items(4) {
+      invariant at == first + _done and has_written(writer, self, notes, at)
+
       entry = @entry(note)
       if entry == missing { fail UnknownNote { note, index: start + at } }
+      proof {
+        entry_is_run(@words, note)
+        prove notes[at..at + 1] == [note]
+        run_fits(writer, self, notes, at, at + 1)
+      }
+
       writer.add(entry & ~255, entry % 256)
       at += 1
     }
