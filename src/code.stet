@@ -5,7 +5,7 @@ import ./codeword { Codeword, WordSize, begins_or_ends, is_two_way, max_word_siz
 import ./count { Tally, rank_notes }
 import ./lookup { Lookup, Plays, best_width }
 import ./note { Note }
-import ./pack { UnknownNote }
+import ./pack { UnknownNote, has_words_for, is_first_unknown, is_packed }
 import ./strip { Strip }
 
 pub type Code { pub readonly words: Map<Note, Codeword>, internal readonly lookup: Lookup }
@@ -98,7 +98,15 @@ fn Code.with_width(take words: Map<Note, Codeword>, width: WordSize) -> Code fai
 }
 
 // Writes the tune's codewords one after another, with nothing between them or around them.
-pub fn Code.pack(self, tune: [Note]) -> Strip fails UnknownNote { pack.pack(@words, tune) }
+pub fn Code.pack(self, tune: [Note]) -> Strip fails UnknownNote {
+  claim succeeds == has_words_for(@words, tune)
+  claim if succeeds { is_packed(@words, tune, result) }
+  claim if fails error { is_first_unknown(@words, tune, error.note, error.index) }
+  claim never panics
+  claim terminates
+
+  pack.pack(@words, tune)
+}
 
 // A quick check, which uses a table with a slot for the bits of every word there could be. It
 // returns false if the table would be too large to be worth it.

@@ -62,6 +62,9 @@ const notes_per_piece = 1 << 13
 const pieces_per_batch = 32
 
 pub fn pack(words: Map<Note, Codeword>, tune: [Note]) -> Strip fails UnknownNote {
+  claim if succeeds { is_packed(words, tune, result) }
+  claim if fails error { is_first_unknown(words, tune, error.note, error.index) }
+
   if tune.size >= notes_worth_cores { return Table(words).pack_in_pieces(tune, notes_per_piece) }
 
   is_short = tune.size < notes_worth_a_table + words.size / 4
@@ -172,38 +175,119 @@ inline fn Table.entry(self, note: Note) -> u64 {
 
 // While one batch of pieces is being packed, the batch before it is joined to the strip.
 fn Table.pack_in_pieces(self, tune: [Note], piece_size: Size) -> Strip fails UnknownNote {
-  require piece_size > 0
+  require 0 < piece_size <= notes_per_piece
+  claim if succeeds { is_packed(@words, tune, result) }
+  claim if fails error { is_first_unknown(@words, tune, error.note, error.index) }
 
   batch_size = pieces_per_batch * piece_size
   var strip = Strip.empty(), batches = List.filled(2, List<Strip>())
-  _ = batches.pipeline(
+  _batch_count = batches.pipeline(
     tune.size.ceil_div(batch_size),
     (number, edit pieces) => {
-      batch = tune.chunk_up_to(number, batch_size)
       pieces.clear()
-      pieces = parallel.filled_by(batch.size.ceil_div(piece_size), i => {
-        @pack(batch.chunk_up_to(i, piece_size), number * batch_size + i * piece_size)
-      })
-
+      pieces = @pack_batch(tune, number * batch_size, piece_size)
       true
     },
     (number, edit pieces) => {
-      // The rest of the tune is likely to take about as many bits a note as its start.
-      if number == 0 {
-        usual_size = pieces.sum(piece => piece.bytes.size) / pieces.size
-        strip.reserve(tune.size.ceil_div(piece_size) * (usual_size + usual_size / 16 + 1))
-      }
+      invariant is_packed(@words, tune[..chunk_start(tune, number, batch_size)], strip)
+      invariant has_words_for(@words, tune[..min(number * batch_size, tune.size)])
 
-      for piece in pieces { strip.append(piece) }
+      proof chunk_bounds(@words, tune, number, batch_size)
+      if number == 0 { strip.reserve(likely_size(pieces, piece_size, tune.size)) }
+      prove joined(pieces) == spelled(
+        @words,
+        tune[chunk_start(tune, number, batch_size)..chunk_start(tune, number + 1, batch_size)],
+      )
+      append_all(edit strip, pieces)
     },
   )
 
+  prove is_packed(@words, tune[..chunk_start(tune, _batch_count, batch_size)], strip)
+  prove _batch_count == tune.size.ceil_div(batch_size)
+  prove chunk_start(tune, _batch_count, batch_size) == tune.size
   strip
+}
+
+// The rest of a tune is likely to take about as many bytes a piece as its start.
+fn likely_size(pieces: [Strip], piece_size: Size, note_count: Size) -> Size {
+  proved require 0 < piece_size <= notes_per_piece and note_count <= 1 << 48
+  proved require are_small(pieces, piece_size)
+  claim never panics
+
+  usual_size = pieces.sum(piece => piece.bytes.size) / pieces.size
+  prove 0 <= usual_size <= 3 * piece_size
+  note_count.ceil_div(piece_size) * (usual_size + usual_size / 16 + 1)
+}
+
+spec fn are_small(pieces: [Strip], piece_size: Size) -> Bool {
+  1 <= pieces.size <= pieces_per_batch
+    and every piece in pieces { piece.bytes.size <= 3 * piece_size }
+}
+
+// Packs the batch that starts at this index of the tune.
+fn Table.pack_batch(self, tune: [Note], start: Size, piece_size: Size) -> List<Strip>
+    fails UnknownNote {
+  require 0 < piece_size <= notes_per_piece, start < tune.size
+  spec batch = tune[start..min(start + pieces_per_batch * piece_size, tune.size)]
+  claim if succeeds {
+    has_words_for(@words, batch) and joined(result) == spelled(@words, batch)
+  }
+
+  claim if succeeds {
+    are_small(result, piece_size) and every piece in result { piece.has_clean_end() }
+  }
+
+  claim if fails error {
+    if has_words_for(@words, tune[..start]) {
+      is_first_unknown(@words, tune, error.note, error.index)
+    }
+  }
+
+  notes = tune[start..].first_items(pieces_per_batch * piece_size)
+  prove notes == batch
+  pieces = parallel.filled_by(notes.size.ceil_div(piece_size), i => {
+    @pack(notes.chunk_up_to(i, piece_size), start + i * piece_size)
+  }) catch error {
+    spec failed = (error.index - start) / piece_size
+    prove 0 <= failed < notes.size.ceil_div(piece_size)
+    prove is_first_unknown(
+      @words,
+      notes.chunk_up_to(failed, piece_size),
+      error.note,
+      error.index - start - failed * piece_size,
+    )
+    prove every i in 0..failed { has_words_for(@words, notes.chunk_up_to(i, piece_size)) }
+    proof chunks_have_words(@words, notes, failed, piece_size)
+    proof chunk_bounds(@words, notes, failed, piece_size)
+    prove is_first_unknown(@words, notes, error.note, error.index - start)
+    fail error
+  }
+
+  proof pieces_make_whole(@words, notes, pieces, piece_size, pieces.size)
+  pieces
+}
+
+// The bits of the pieces, one piece after another.
+spec fn joined(pieces: [Strip]) -> [Int] { pieces.flat_map(piece => piece.bit_list()) }
+
+fn append_all(edit strip: Strip, pieces: [Strip]) {
+  proved require strip.has_clean_end() and every piece in pieces { piece.has_clean_end() }
+  claim strip.bit_list() == (old strip).bit_list() + joined(pieces) and strip.has_clean_end()
+
+  for _done, piece in pieces {
+    invariant strip.bit_list() == (old strip).bit_list() + joined(pieces[.._done])
+      and strip.has_clean_end()
+
+    strip.append(piece)
+  }
 }
 
 // `start` is the index of the first of these notes in the whole tune.
 simd fn Table.pack(self, notes: [Note], start: Size) -> Strip fails UnknownNote {
+  require start + notes.size <= 1 << 48
   claim if succeeds { is_packed(@words, notes, result) }
+  claim if succeeds { result.bytes.size <= 3 * notes.size }
+  claim never panics
   claim if fails error {
     is_first_unknown(@words, notes, error.note, error.index - start)
   }
@@ -255,5 +339,6 @@ simd fn Table.pack(self, notes: [Note], start: Size) -> Strip fails UnknownNote 
     }
   }
 
+  proof spelled_size(@words, notes, max_word_size)
   writer.finish()
 }

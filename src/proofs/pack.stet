@@ -102,3 +102,65 @@ proof fn run_grows(words: Map<Note, Codeword>, notes: [Note], run: u64, sum: u64
     }
   }
 }
+
+proof fn pieces_make_whole(
+  words: Map<Note, Codeword>,
+  notes: [Note],
+  pieces: [Strip],
+  piece_size: Size,
+  count: Int,
+) {
+  require piece_size > 0, 0 <= count <= pieces.size, pieces.size == notes.size.ceil_div(piece_size)
+  require every i in 0..count {
+    is_packed(words, notes[i * piece_size..min((i + 1) * piece_size, notes.size)], pieces[i])
+  }
+
+  spec end = min(count * piece_size, notes.size)
+  claim has_words_for(words, notes[..end])
+    and joined(pieces[..count]) == spelled(words, notes[..end])
+
+  if count > 0 {
+    pieces_make_whole(words, notes, pieces, piece_size, count - 1)
+    spelled_in_parts(words, notes, (count - 1) * piece_size, end)
+  }
+}
+
+spec fn chunk_start(notes: [Note], number: Int, size: Size) -> Int {
+  opaque
+
+  claim 0 <= result <= notes.size
+  claim if number == 0 { result == 0 }
+
+  min(max(number, 0) * size, notes.size)
+}
+
+// What's known of one chunk extends what's known of those before it.
+proof fn chunk_bounds(words: Map<Note, Codeword>, notes: [Note], number: Int, size: Size) {
+  require size > 0, 0 <= number < notes.size.ceil_div(size)
+
+  spec start = chunk_start(notes, number, size)
+  spec end = chunk_start(notes, number + 1, size)
+  claim start == number * size and end == min(start + size, notes.size) and start < end
+  claim spelled(words, notes[..end])
+    == spelled(words, notes[..start]) + spelled(words, notes[start..end])
+  claim has_words_for(words, notes[..end])
+    == (has_words_for(words, notes[..start]) and has_words_for(words, notes[start..end]))
+  claim every index in 0..end - start {
+    if has_words_for(words, notes[..start]) and has_words_for(words, notes[start..end][..index]) {
+      has_words_for(words, notes[..start + index])
+    }
+  }
+
+  spelled_in_parts(words, notes, start, end)
+}
+
+proof fn chunks_have_words(words: Map<Note, Codeword>, notes: [Note], count: Int, size: Size) {
+  require size > 0, 0 <= count < notes.size.ceil_div(size)
+  require every i in 0..count { has_words_for(words, notes.chunk_up_to(i, size)) }
+  claim has_words_for(words, notes[..chunk_start(notes, count, size)])
+
+  if count > 0 {
+    chunks_have_words(words, notes, count - 1, size)
+    chunk_bounds(words, notes, count - 1, size)
+  }
+}
