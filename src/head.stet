@@ -30,8 +30,8 @@ pub NoCodeword is Shown {
 
 // Plays a strip from its first note to its last.
 pub type ForwardHead {
-  code: read Code,
-  strip: read Strip,
+  internal readonly code: read Code,
+  internal readonly strip: read Strip,
   pub readonly position: Size,
   window: u64,
   credit: Int = 0,
@@ -122,8 +122,8 @@ pub ForwardHead is Iterator {
 
 // Plays a strip from its last note to its first.
 pub type BackwardHead {
-  code: read Code,
-  strip: read Strip,
+  internal readonly code: read Code,
+  internal readonly strip: read Strip,
   pub readonly position: Size,
   window: u64,
   credit: Int = 0,

@@ -1,0 +1,125 @@
+// The rules that take several calls to state. Each function here uses the package as a music box
+// would, and its claim is proved for every input. Nothing calls them, and users can't import them.
+
+import ./code { Code }
+import ./codeword { Codeword }
+import ./head { BackwardHead, ForwardHead, NoCodeword }
+import ./note { Note }
+import ./pack { has_words_for, spelled }
+import ./strip { Strip }
+
+// Whether the strip's bits are the tune's words. The rest of its last byte may be anything.
+spec fn holds(code: Code, strip: Strip, tune: [Note]) -> Bool {
+  has_words_for(code.words, tune) and strip.bit_list() == spelled(code.words, tune)
+}
+
+// Where a head is when it has this many of the tune's notes on its left.
+spec fn position_after(code: Code, tune: [Note], count: Int) -> Int {
+  require 0 <= count <= tune.size
+
+  spelled(code.words, tune[..count]).size
+}
+
+// Both heads play exactly the notes that were packed, one of them in reverse, and then stop.
+pub fn plays_what_was_packed(code: Code, tune: [Note]) -> Bool {
+  claim if has_words_for(code.words, tune) { succeeds and result }
+
+  strip = code.pack(tune)
+  plays_the_rest(ForwardHead(code, strip), tune, 0)
+    and plays_the_start_in_reverse(BackwardHead(code, strip), tune, tune.size)
+}
+
+// So they do after the strip has been saved, whatever is then in the rest of its last byte. And
+// wherever either head has got to, new heads can carry on from there in both directions.
+pub fn carries_on(code: Code, strip: Strip, tune: [Note], played: Size, position: Size) -> Bool {
+  require played <= tune.size, position <= strip.bit_count
+  claim if holds(code, strip, tune) and position == position_after(code, tune, played) {
+    succeeds and result
+  }
+
+  plays_the_rest(ForwardHead.at(code, strip, position), tune, played)
+    and plays_the_start_in_reverse(BackwardHead.at(code, strip, position), tune, played)
+}
+
+fn plays_the_rest(start: ForwardHead, tune: [Note], played: Size) -> Bool {
+  require played <= tune.size
+  spec is_ready = holds(start.code, start.strip, tune)
+    and start.position == position_after(start.code, tune, played)
+  claim if is_ready { succeeds and result }
+
+  var head = start
+  for index in played..tune.size {
+    invariant identical(head.code, start.code) and identical(head.strip, start.strip)
+    invariant if is_ready { head.position == position_after(start.code, tune, index) }
+
+    proof word_is_in_place(start.code, start.strip, tune, index)
+    if head.next() != tune[index] { return false }
+  }
+
+  head.next() is none
+}
+
+fn plays_the_start_in_reverse(start: BackwardHead, tune: [Note], played: Size) -> Bool {
+  require played <= tune.size
+  spec is_ready = holds(start.code, start.strip, tune)
+    and start.position == position_after(start.code, tune, played)
+  claim if is_ready { succeeds and result }
+
+  var head = start
+  for index in reverse 0..played {
+    invariant identical(head.code, start.code) and identical(head.strip, start.strip)
+    invariant if is_ready { head.position == position_after(start.code, tune, index) }
+
+    proof word_is_in_place(start.code, start.strip, tune, index)
+    if head.next() != tune[index] { return false }
+  }
+
+  head.next() is none
+}
+
+proof fn word_is_in_place(code: Code, strip: Strip, tune: [Note], index: Int) {
+  require 0 <= index < tune.size
+  claim if holds(code, strip, tune) {
+    code.words.get(tune[index]) is some(word)
+      and strip.spells(word, position_after(code, tune, index))
+      and position_after(code, tune, index + 1) == position_after(code, tune, index) + word.size
+  }
+
+  prove spelled(code.words, tune[..index + 1])
+    == spelled(code.words, tune[..index]) + spelled(code.words, [tune[index]])
+  prove spelled(code.words, tune)
+    == spelled(code.words, tune[..index + 1]) + spelled(code.words, tune[index + 1..])
+}
+
+// Damage never goes unreported, unless it happens to spell another tune: if a head gets to the far
+// end of any strip at all, the strip's bits are the words of the notes that it played.
+pub fn play_forward(code: Code, strip: Strip) -> List<Note> fails NoCodeword {
+  claim if succeeds { holds(code, strip, result) }
+
+  var head = ForwardHead(code, strip), notes = List<Note>()
+  while head.next() is some(note) {
+    invariant identical(head.code, code) and identical(head.strip, strip)
+    invariant has_words_for(code.words, notes)
+      and strip.bit_list()[..head.position] == spelled(code.words, notes)
+
+    notes.push(note)
+  }
+
+  notes
+}
+
+// This returns the notes in the order that they were written.
+pub fn play_backward(code: Code, strip: Strip) -> List<Note> fails NoCodeword {
+  claim if succeeds { holds(code, strip, result) }
+
+  var head = BackwardHead(code, strip), notes = List<Note>()
+  while head.next() is some(note) {
+    invariant identical(head.code, code) and identical(head.strip, strip)
+    invariant has_words_for(code.words, notes)
+      and strip.bit_list()[head.position..] == spelled(code.words, notes)
+
+    notes.insert(0, note)
+  }
+
+  notes
+}
