@@ -13,12 +13,21 @@ pub type Code { pub readonly words: Map<Note, Codeword>, internal readonly looku
   claim identical(@lookup.words, @words)
 
 // Builds a code for the notes that are in a tune.
-pub fn Code.for_tune(tune: [Note]) -> Code { Code.from_ranked(rank_notes(tune)) }
+pub fn Code.for_tune(tune: [Note]) -> Code {
+  claim every note: Note { result.words.has(note) == tune.has(note) }
+  claim every note, word in result.words {
+    every other, other_word in result.words {
+      tune.count_of(note) <= tune.count_of(other) or word.size <= other_word.size
+    }
+  }
+
+  Code.from_ranked(rank_notes(tune))
+}
 
 // Builds a code from how often each note occurs. A note whose count is 0 gets a word too. The order
 // of the counts makes no difference, and the code's `words` list the commonest note first.
 pub fn Code.from_counts(counts: Map<Note, Size>) -> Code {
-  claim every note, _ in counts { result.words.has(note) }
+  claim every note: Note { result.words.has(note) == counts.has(note) }
   claim every note, count in counts {
     every other, other_count in counts {
       count <= other_count or result.words[note].size <= result.words[other].size
@@ -33,6 +42,10 @@ pub fn Code.from_counts(counts: Map<Note, Size>) -> Code {
 // The notes have to be different, with the commonest first.
 fn Code.from_ranked(ranked: [Tally]) -> Code {
   claim every tally in ranked { result.words.has(tally.note) }
+  claim every note, _ in result.words {
+    any tally in ranked { tally.note == note }
+  }
+
   claim if are_different(ranked) {
     every i in 0..ranked.size {
       every j in 0..i {
@@ -47,6 +60,10 @@ fn Code.from_ranked(ranked: [Tally]) -> Code {
   words.reserve(ranked.size)
   for rank, tally in ranked {
     invariant every i in 0..rank { words.has(ranked[i].note) }
+    invariant every note, _ in words {
+      any earlier in ranked { earlier.note == note }
+    }
+
     invariant if are_different(ranked) {
       every i in 0..rank { words.get(ranked[i].note) == chosen[i] }
     }

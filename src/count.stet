@@ -1,8 +1,10 @@
 // Counts the notes in a tune, and ranks them.
 
+part proofs/count
+
 import parallel
 import sorted/numbers
-import ./note { Note, note_orders, note_slots }
+import ./note { Note, is_order, note_orders, note_slots }
 
 pub data Tally { note: Note, count: Size }
 
@@ -13,8 +15,29 @@ const notes_worth_a_table = 1 << 12
 const notes_worth_a_part = 1 << 18
 const most_parts = 12
 
-// Returns the commonest note first. Notes with equal counts are in their `order`.
+// Whether there's one tally for each of the tune's notes, which says how often it occurs.
+pub spec fn are_tallies(tallies: [Tally], tune: [Note]) -> Bool {
+  tallies.all_distinct(tally => tally.note)
+    and (every tally in tallies { tally.count > 0 and tally.count == tune.count_of(tally.note) })
+    and every note in tune {
+      any tally in tallies { tally.note == note }
+    }
+}
+
+// The commonest note is first. Notes with equal counts are in their `order`.
+pub spec fn is_ranked(tallies: [Tally]) -> Bool {
+  every i in 0..tallies.size {
+    every j in 0..i {
+      tallies[j].count > tallies[i].count
+        or (tallies[j].count == tallies[i].count
+          and tallies[j].note.order() < tallies[i].note.order())
+    }
+  }
+}
+
 pub fn rank_notes(tune: [Note]) -> List<Tally> {
+  claim are_tallies(result, tune) and is_ranked(result)
+
   var ranks = if tune.size < notes_worth_a_table {
     count_by_sorting(tune)
   } else {
@@ -22,61 +45,151 @@ pub fn rank_notes(tune: [Note]) -> List<Tally> {
   }
 
   numbers.sort_ints(edit ranks)
-  ranks.map(rank => tally_of(rank))
+  prove are_ranks(ranks, tune)
+  prove every i in 0..ranks.size {
+    every j in 0..i { ranks[j] < ranks[i] }
+  }
+
+  prove every rank in ranks { rank < 0 and is_order(rank.floor_mod(note_orders)) }
+  tallies = ranks.map(rank => tally_of(rank))
+  proof ranks_give_tallies(ranks, tallies, tune)
+  tallies
 }
 
 // A tally as one number, which is lower for a note that ranks earlier.
 inline fn rank_of(order: Int, count: Int) -> Int { order - count * note_orders }
 
 inline fn tally_of(rank: Int) -> Tally {
+  require rank < 0 and is_order(rank.floor_mod(note_orders))
+  claim rank == result.note.order() - result.count * note_orders
+
   Tally { note: Note.of_order(rank.floor_mod(note_orders)), count: -rank.floor_div(note_orders) }
 }
 
 fn count_by_sorting(tune: [Note]) -> List<Int> {
+  claim are_ranks(result, tune)
+
   var orders = tune.map(note => u32(note.order()))
+  spec unsorted = orders
   numbers.sort_u32s(edit orders)
+  prove every i in 0..orders.size {
+    every j in 0..i { orders[j] <= orders[i] }
+  }
 
   // Each note overwrites the rank of the one before it if they're the same, which takes no branch.
   var ranks = List.filled(orders.size, 0), found = 0, count = 0, previous = -1
-  for order in orders {
+  for _done, order in orders {
+    invariant ranks.size == orders.size and 0 <= found <= _done and 0 <= count <= _done
+    invariant if _done == 0 {
+      previous == -1
+    } else {
+      previous == orders[_done - 1]
+        and found > 0
+        and count == orders[.._done].count_of(orders[_done - 1])
+        and ranks[found - 1] == previous - count * note_orders
+    }
+
+    invariant are_ranks_of_orders(ranks[..found], orders[.._done])
+
     is_new = order != previous
     found += Int(is_new)
     count = count * Int(not is_new) + 1
+    prove count == orders[.._done + 1].count_of(order)
+    spec before = ranks[..found - Int(is_new)]
     ranks[found - 1] = rank_of(order, count)
+    proof one_more_order(before, ranks[..found], orders[.._done], order)
+    prove orders[.._done + 1] == orders[.._done] + [order]
     previous = order
   }
 
   ranks.truncate(found)
+  proof orders_stand_for_notes(ranks, orders, tune)
   ranks
 }
 
 fn count_in_parts(tune: [Note], parts: Size) -> List<Int> {
-  require parts > 0
+  require 0 < parts <= most_parts
+  claim are_ranks(result, tune)
 
   part_tallies = parallel.filled_by(parts, part => {
     count_by_table(tune[tune.size * part / parts..tune.size * (part + 1) / parts])
   })
 
   var counts = Map<Note, Int>()
-  for tallies in part_tallies {
-    for tally in tallies { counts.get_or_insert(tally.note, 0) += tally.count }
+  for _part, tallies in part_tallies {
+    invariant are_counts(counts, tune[..part_start(tune.size, _part, parts)])
+
+    spec start = part_start(tune.size, _part, parts)
+    spec end = part_start(tune.size, _part + 1, parts)
+    prove start <= end and are_tallies(tallies, tune[start..end])
+    add_tallies(edit counts, tallies, proof_only(tune[..start]), proof_only(tune[start..end]))
+    prove tune[..end] == tune[..start] + tune[start..end]
   }
 
+  prove are_counts(counts, tune)
   counts.map((note, count) => rank_of(note.order(), count))
 }
 
+fn add_tallies(
+  edit counts: Map<Note, Int>,
+  tallies: [Tally],
+  counted: ProofOnly<List<Note>>,
+  part: ProofOnly<List<Note>>,
+) {
+  proved require are_counts(counts, counted) and are_tallies(tallies, part)
+  claim are_counts(counts, counted + part)
+
+  for _done, tally in tallies {
+    invariant every note: Note {
+      counts.get(note)
+        == if any earlier in tallies[.._done] { earlier.note == note } {
+          counted.count_of(note) + part.count_of(note)
+        } else {
+          (old counts).get(note)
+        }
+    }
+
+    counts.get_or_insert(tally.note, 0) += tally.count
+  }
+}
+
 simd fn count_by_table(tune: [Note]) -> List<Tally> {
+  claim are_tallies(result, tune)
+
   var counts = List.filled(note_slots, 0)
   whole = tune.size - tune.size % 4
   for at in 0..whole by 4 {
+    invariant are_slot_counts(counts, tune[..at])
+
     tune.prefetch(at + 512)
-    for k in 0..4 { counts[tune[at + k].slot()] += 1 }
+    for k in 0..4 {
+      invariant are_slot_counts(counts, tune[..at + k])
+
+      proof one_more_note(counts, tune, at + k)
+      counts[tune[at + k].slot()] += 1
+    }
+
+    prove are_slot_counts(counts, tune[..at + 4])
   }
 
-  for note in tune[whole..] { counts[note.slot()] += 1 }
+  for _done, note in tune[whole..] {
+    invariant are_slot_counts(counts, tune[..whole + _done])
+
+    proof one_more_note(counts, tune, whole + _done)
+    counts[note.slot()] += 1
+  }
 
   var tallies = List<Tally>()
   for slot, count in counts {
+    invariant tallies.all_distinct(tally => tally.note)
+    invariant every tally in tallies {
+      tally.note.slot() < slot and tally.count > 0 and tally.count == tune.count_of(tally.note)
+    }
+
+    invariant every note in tune {
+      note.slot() >= slot or any tally in tallies { tally.note == note }
+    }
+
     if count > 0 { tallies.push(Tally { note: Note.of_slot(slot), count }) }
   }
 

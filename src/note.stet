@@ -20,6 +20,9 @@ pub const note_slots = 129 * 256
 internal inline fn Note.slot(self) -> Int { Int(@ticks) * 129 + (@pitch else 128) }
 
 internal fn Note.of_slot(slot: Int) -> Note {
+  require 129 <= slot < note_slots
+  claim result.slot() == slot
+
   Note { pitch: Pitch.of(slot % 129), ticks: u8(slot / 129) }
 }
 
@@ -29,7 +32,12 @@ pub const note_orders = 1 << 16
 // Orders notes by pitch and then by length, with rests last.
 internal inline fn Note.order(self) -> Int { Int(@pitch else 128) * 256 + @ticks }
 
+internal inline fn is_order(number: Int) -> Bool { 0 <= number < 129 * 256 and number % 256 != 0 }
+
 internal fn Note.of_order(order: Int) -> Note {
+  require is_order(order)
+  claim result.order() == order
+
   Note { pitch: Pitch.of(order / 256), ticks: u8(order % 256) }
 }
 
