@@ -5,7 +5,7 @@
 // rarer notes with very long ones, or with none. How generous to be depends on the tune, so this
 // tries several degrees, and keeps the words that pack the tune into the fewest bits.
 
-import ./codeword { Codeword, WordSize, max_word_size }
+import ./codeword { Codeword, WordSize, begins_or_ends, max_word_size }
 import ./free_words { FreeWords }
 
 // A note earns a word of n bits if its share of the tune, times this many eighths, is over 1/2^n.
@@ -14,7 +14,7 @@ const generosities: List<u8> = [4, 6, 8, 9, 10, 11, 12, 13, 14, 16, 20]
 // Returns a word for each count, shortest first. The counts have to be in order, largest first.
 pub fn choose_words(counts: [Size]) -> List<Codeword> {
   require counts.size <= 1 << max_word_size
-  claim result.size == counts.size and is_shortest_first(result)
+  claim result.size == counts.size and is_shortest_first(result) and have_no_clash(result)
 
   // With no generosity, every word has the same size, which is the least that has enough of them.
   total = counts.sum(count => i128(count))
@@ -31,18 +31,19 @@ pub fn choose_words(counts: [Size]) -> List<Codeword> {
 }
 
 fn hand_out(edit free: FreeWords, plan: Plan, count: Size) -> List<Codeword> {
-  claim result.size == count and is_shortest_first(result)
+  claim result.size == count and is_shortest_first(result) and have_no_clash(result)
 
   var words = List<Codeword>()
   words.reserve_exact(count)
   free.reset()
   for size in 1..=max_word_size {
-    invariant free.size == size - 1 and is_shortest_first(words)
+    invariant free.size == size - 1 and is_shortest_first(words) and have_no_clash(words)
+    invariant every word in words { word.size < size and free.rules_out(word) }
 
     free.lengthen()
     for _ in 0..plan.words_by_size[size] {
-      invariant free.size == size and is_shortest_first(words)
-      invariant every word in words { word.size <= size }
+      invariant free.size == size and is_shortest_first(words) and have_no_clash(words)
+      invariant every word in words { word.size <= size and free.rules_out(word) }
 
       words.push(free.take_lowest() else panic("the plan found this word free"))
     }
@@ -59,6 +60,14 @@ data Plan { words_by_size: [Size; max_word_size + 1] = [0; max_word_size + 1], p
 pub spec fn is_shortest_first(words: [Codeword]) -> Bool {
   every i in 0..words.size {
     every j in 0..i { words[j].size <= words[i].size }
+  }
+}
+
+pub spec fn have_no_clash(words: [Codeword]) -> Bool {
+  every i in 0..words.size {
+    every j in 0..i {
+      not begins_or_ends(words[j], words[i]) and not begins_or_ends(words[i], words[j])
+    }
   }
 }
 

@@ -39,8 +39,9 @@ pub fn Code.from_counts(counts: Map<Note, Size>) -> Code {
   Code.from_ranked(ranked.map(entry => Tally { note: entry.key, count: entry.value }))
 }
 
-// The notes have to be different, with the commonest first.
+// The commonest note has to be first.
 fn Code.from_ranked(ranked: [Tally]) -> Code {
+  proved require are_different(ranked)
   claim every tally in ranked { result.words.has(tally.note) }
   claim every note, _ in result.words {
     any tally in ranked { tally.note == note }
@@ -72,6 +73,7 @@ fn Code.from_ranked(ranked: [Tally]) -> Code {
     plays[chosen[rank].size] += F64(max(tally.count, 1))
   }
 
+  prove is_two_way(words)
   Code.with_width(words, best_width(plays)) catch clash {
     panic("only free words were chosen, but {clash}")
   }

@@ -1,6 +1,8 @@
 // Keeps track of the words that could still join a code, one size at a time, from short to long.
 
-import ./codeword { Codeword, max_word_size }
+part proofs/free_words
+
+import ./codeword { Codeword, begins_or_ends, max_word_size }
 
 // Has a bit in each field for each of 64 words. It starts with one word, which has no bits.
 data Block {
@@ -21,11 +23,17 @@ pub type FreeWords {
   blocks: List<Block> = [Block {}],
   first_block: Size = 0,  // No block before this one has a free word.
 } where size <= max_word_size and blocks.size >= 1
+  claim cover_size(@blocks, @size)
+
+// Whether no word that this one begins or ends can be taken any more.
+pub spec fn FreeWords.rules_out(self, word: Codeword) -> Bool { is_ruled_out(word, @blocks, @size) }
 
 pub fn FreeWords.new() -> FreeWords { FreeWords {} }
 
 // Starts again with no words taken, and keeps the memory.
 pub fn FreeWords.reset(edit self) {
+  claim @size == 0
+
   @blocks.truncate(1)
   @blocks[0] = Block {}
   (@size, @first_block) = (0, 0)
@@ -35,7 +43,13 @@ pub fn FreeWords.reset(edit self) {
 // clear if it was without its last bit, and its end is clear if it was without its first.
 pub fn FreeWords.lengthen(edit self) -> ignorable Int {
   require @size < max_word_size
+  claim @size == old @size + 1
+  claim every word: Codeword {
+    if (old self).rules_out(word) { @rules_out(word) }
+  }
 
+  spec shorter = @blocks
+  spec longer = lengthened(@blocks, @size)
   var count = 0
   if @size < 6 {
     edit block = @blocks[0]
@@ -45,10 +59,20 @@ pub fn FreeWords.lengthen(edit self) -> ignorable Int {
   } else {
     half = @blocks.size
     @blocks.grow_by(half, Block {})
-    for i in 0..half { @blocks[half + i].clear_end = @blocks[i].clear_end }
+    for i in 0..half {
+      invariant @blocks.size == 2 * half and @blocks[..half] == shorter
+      invariant every k in half..half + i { @blocks[k].clear_end == longer[k].clear_end }
+
+      @blocks[half + i].clear_end = @blocks[i].clear_end
+    }
 
     // Going down, no block is overwritten until it has been read.
     for i in reverse 0..half {
+      invariant @blocks.size == 2 * half
+      invariant every k in 0..2 * half { @blocks[k].clear_end == longer[k].clear_end }
+      invariant every k in 0..i { @blocks[k].clear_start == shorter[k].clear_start }
+      invariant every k in 2 * i..2 * half { @blocks[k].clear_start == longer[k].clear_start }
+
       starts = @blocks[i].clear_start
       @blocks[2 * i].clear_start = double_each_bit(u32.wrap(starts))
       @blocks[2 * i + 1].clear_start = double_each_bit(u32(starts >> 32))
@@ -56,6 +80,8 @@ pub fn FreeWords.lengthen(edit self) -> ignorable Int {
     }
   }
 
+  prove @blocks == longer
+  proof lengthening_keeps_ruled_out(shorter, @size)
   (@size, @first_block) = (@size + 1, 0)
   count
 }
@@ -64,6 +90,13 @@ pub fn FreeWords.lengthen(edit self) -> ignorable Int {
 // are ruled out already, so they rule out few more.
 pub fn FreeWords.take_lowest(edit self) -> Codeword? {
   require @size >= 1
+  claim @size == old @size
+  claim if result is some(word) { word.size == @size and @rules_out(word) }
+  claim if result is some(word) {
+    every earlier: Codeword {
+      if (old self).rules_out(earlier) { @rules_out(earlier) and not begins_or_ends(earlier, word) }
+    }
+  }
 
   while @first_block < @blocks.size {
     edit block = @blocks[@first_block]
@@ -71,6 +104,7 @@ pub fn FreeWords.take_lowest(edit self) -> Codeword? {
     if free != 0 {
       bit = free.trailing_zeros()
       block.remove(u64(1) << bit)
+      proof taking_rules_out(old @blocks, @blocks, @size, @first_block, bit)
       return Codeword { bits: u32(64 * @first_block + bit), size: @size }
     }
 
@@ -84,9 +118,16 @@ pub fn FreeWords.take_lowest(edit self) -> Codeword? {
 pub fn FreeWords.discard_lowest(edit self, count: Size) {
   var left = count
   for edit block in @blocks {
+    invariant cover_size(@blocks, @size)
+
     var free = block.free()
     if free.count_ones() > left {
-      for _ in 0..left { free &= free -% 1 }
+      for _ in 0..left {
+        invariant free & ~block.free() == 0
+
+        free &= free -% 1
+      }
+
       block.remove(block.free() ^ free)
       return
     }
