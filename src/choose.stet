@@ -5,8 +5,10 @@
 // rarer notes with very long ones, or with none. How generous to be depends on the tune, so this
 // tries several degrees, and keeps the words that pack the tune into the fewest bits.
 
+part proofs/choose
+
 import ./codeword { Codeword, WordSize, begins_or_ends, max_word_size }
-import ./free_words { FreeWords }
+import ./free_words { FreeWords, all_are_free, free_after }
 
 // A note earns a word of n bits if its share of the tune, times this many eighths, is over 1/2^n.
 const generosities: List<u8> = [4, 6, 8, 9, 10, 11, 12, 13, 14, 16, 20]
@@ -21,7 +23,10 @@ pub fn choose_words(counts: [Size]) -> List<Codeword> {
   equal_size = max(u64(max(counts.size, 1) - 1).bit_width(), 1)
   var best = Plan { packed_size: total * equal_size }, free = FreeWords()
   best.words_by_size[equal_size] = counts.size
+  proof equal_sizes_serve(best.words_by_size, equal_size, counts.size)
   for generosity in generosities {
+    invariant serves(best.words_by_size, counts.size)
+
     if make_plan(edit free, counts, total, generosity, best.packed_size) is some(better) {
       best = better
     }
@@ -31,17 +36,27 @@ pub fn choose_words(counts: [Size]) -> List<Codeword> {
 }
 
 fn hand_out(edit free: FreeWords, plan: Plan, count: Size) -> List<Codeword> {
+  proved require serves(plan.words_by_size, count)
+  claim never panics
   claim result.size == count and is_shortest_first(result) and have_no_clash(result)
 
   var words = List<Codeword>()
   words.reserve_exact(count)
   free.reset()
+  spec wanted = plan.words_by_size[1..]
+  spec longest = longest_of(plan.words_by_size, count)
   for size in 1..=max_word_size {
+    invariant size <= longest
+      and free.taken == wanted[..size - 1]
+      and words.size == wanted[..size - 1].sum()
     invariant free.size == size - 1 and is_shortest_first(words) and have_no_clash(words)
     invariant every word in words { word.size < size and free.rules_out(word) }
 
     free.lengthen()
-    for _ in 0..plan.words_by_size[size] {
+    prove wanted[size - 1] <= free_after(wanted[..size - 1])
+    for _done in 0..plan.words_by_size[size] {
+      invariant free.taken == wanted[..size - 1] + [_done]
+        and words.size == wanted[..size - 1].sum() + _done
       invariant free.size == size and is_shortest_first(words) and have_no_clash(words)
       invariant every word in words { word.size <= size and free.rules_out(word) }
 
@@ -56,6 +71,22 @@ fn hand_out(edit free: FreeWords, plan: Plan, count: Size) -> List<Codeword> {
 
 // How many words of each size to hand out, and how many bits the tune then takes.
 data Plan { words_by_size: [Size; max_word_size + 1] = [0; max_word_size + 1], packed_size: i128 }
+
+// Whether the plan has a word for each of `count` notes, and asks only for words that are free.
+spec fn serves(words_by_size: [Size], count: Int) -> Bool {
+  words_by_size.size == max_word_size + 1
+    and any longest in 1..=max_word_size { serves_by(words_by_size, count, longest) }
+}
+
+spec fn serves_by(words_by_size: [Size], count: Int, longest: Int) -> Bool {
+  1 <= longest < words_by_size.size
+    and are_free(words_by_size[1..][..longest])
+    and words_by_size[1..][..longest].sum() == count
+}
+
+spec fn are_free(wanted: [Int]) -> Bool {
+  every i in 0..wanted.size { wanted[i] <= free_after(wanted[..i]) }
+}
 
 pub spec fn is_shortest_first(words: [Codeword]) -> Bool {
   every i in 0..words.size {
@@ -79,26 +110,36 @@ fn make_plan(
   generosity: u8,
   to_beat: i128,
 ) -> Plan? {
+  claim if result is some(plan) { serves(plan.words_by_size, counts.size) }
+
   var words_by_size: [Size; max_word_size + 1] = [0; max_word_size + 1]
   var served = 0, clear_starts = 1 << max_word_size, packed_size = i128(0), waiting_total = total
   earning_count = 8 * total / generosity
   free.reset()
   for size in 1..=max_word_size {
+    invariant free.size == size - 1 and free.taken == words_by_size[1..][..size - 1]
+    invariant are_free(free.taken) and served == free.taken.sum() and 0 <= served <= counts.size
+
     // Every note that's still waiting takes one more bit.
     packed_size += waiting_total
     if packed_size >= to_beat { return none }
 
     // Nothing is gained by saving words once there are enough for everyone.
+    spec shorter = free.taken
     free_count = free.lengthen()
     if free_count >= counts.size - served {
       words_by_size[size] = counts.size - served
+      proof one_more_size(shorter, words_by_size, size)
+      prove serves_by(words_by_size, counts.size, size)
       return Plan { words_by_size, packed_size }
     }
 
     used_up = 1 << (max_word_size - size)
     to_earn = Int(min(earning_count >> size, 1 << 56))
     first = served
-    for count in counts[first..first + free_count] {
+    for _done, count in counts[first..first + free_count] {
+      invariant served == first + _done
+
       if count <= to_earn or not has_room(clear_starts - used_up, counts.size - served - 1) {
         break
       }
@@ -109,6 +150,8 @@ fn make_plan(
     }
 
     words_by_size[size] = served - first
+    prove 0 <= served - first <= free_count
+    proof one_more_size(shorter, words_by_size, size)
     free.discard_lowest(served - first)
   }
 
