@@ -110,6 +110,8 @@ fn make_plan(
   generosity: u8,
   to_beat: i128,
 ) -> Plan? {
+  proved require generosity > 0 and counts.size <= 1 << max_word_size and 0 <= total <= 1 << 76
+  claim never panics
   claim if result is some(plan) { serves(plan.words_by_size, counts.size) }
 
   var words_by_size: [Size; max_word_size + 1] = [0; max_word_size + 1]
@@ -119,6 +121,11 @@ fn make_plan(
   for size in 1..=max_word_size {
     invariant free.size == size - 1 and free.taken == words_by_size[1..][..size - 1]
     invariant are_free(free.taken) and served == free.taken.sum() and 0 <= served <= counts.size
+
+    // These loose bounds are enough to show that nothing overflows.
+    invariant -size * (1 << 26) <= clear_starts <= 1 << max_word_size
+    invariant total - served * (1 << 56) <= waiting_total <= total
+    invariant -size * (1 << 76) <= packed_size <= size * (1 << 76)
 
     // Every note that's still waiting takes one more bit.
     packed_size += waiting_total
@@ -137,8 +144,12 @@ fn make_plan(
     used_up = 1 << (max_word_size - size)
     to_earn = Int(min(earning_count >> size, 1 << 56))
     first = served
+    spec clear_before = clear_starts
+    prove free_count * used_up <= 1 << 26 by { cases size }
     for _done, count in counts[first..first + free_count] {
-      invariant served == first + _done
+      invariant served == first + _done and clear_starts == clear_before - _done * used_up
+      invariant clear_before - (1 << 26) <= clear_starts <= clear_before
+      invariant total - served * (1 << 56) <= waiting_total <= total
 
       if count <= to_earn or not has_room(clear_starts - used_up, counts.size - served - 1) {
         break
@@ -161,5 +172,8 @@ fn make_plan(
 // Estimates whether enough words of the longest size are free, from how many of them begin with no
 // codeword. The same number end with none, and the two are roughly independent.
 fn has_room(clear_starts: Int, waiting_notes: Int) -> Bool {
+  proved require -(1 << 31) <= clear_starts <= 1 << max_word_size
+  claim never panics
+
   (clear_starts * clear_starts) >> max_word_size >= waiting_notes
 }

@@ -2,9 +2,9 @@
 
 import ./choose { choose_words }
 import ./codeword { Codeword, WordSize, begins_or_ends, is_two_way, max_word_size }
-import ./count { Tally, rank_notes }
+import ./count { Tally, max_tune_size, rank_notes }
 import ./lookup { Lookup, Plays, best_width }
-import ./note { Note }
+import ./note { Note, note_orders }
 import ./pack { UnknownNote, has_words_for, is_first_unknown, is_packed }
 import ./strip { Strip }
 
@@ -14,12 +14,16 @@ pub type Code { pub readonly words: Map<Note, Codeword>, internal readonly looku
 
 // Builds a code for the notes that are in a tune.
 pub fn Code.for_tune(tune: [Note]) -> Code {
+  require tune.size <= max_tune_size
   claim every note: Note { result.words.has(note) == tune.has(note) }
   claim every note, word in result.words {
     every other, other_word in result.words {
       tune.count_of(note) <= tune.count_of(other) or word.size <= other_word.size
     }
   }
+
+  claim never panics
+  claim terminates
 
   Code.from_ranked(rank_notes(tune))
 }
@@ -34,6 +38,9 @@ pub fn Code.from_counts(counts: Map<Note, Size>) -> Code {
     }
   }
 
+  claim never panics
+  claim terminates
+
   var ranked = counts.entry_list()
   ranked.sort_by(entry => (-entry.value, entry.key.order()))
   Code.from_ranked(ranked.map(entry => Tally { note: entry.key, count: entry.value }))
@@ -47,14 +54,16 @@ fn Code.from_ranked(ranked: [Tally]) -> Code {
     any tally in ranked { tally.note == note }
   }
 
-  claim if are_different(ranked) {
-    every i in 0..ranked.size {
-      every j in 0..i {
-        result.words[ranked[j].note].size <= result.words[ranked[i].note].size
-      }
+  claim every i in 0..ranked.size {
+    every j in 0..i {
+      result.words[ranked[j].note].size <= result.words[ranked[i].note].size
     }
   }
 
+  claim never panics
+  claim terminates
+
+  proof pigeonhole_in_range(ranked, tally => tally.note.order(), 0, note_orders)
   chosen = choose_words(ranked.map(tally => tally.count))
 
   var words = Map<Note, Codeword>(), plays: Plays = [0.0; max_word_size + 1]
@@ -65,9 +74,7 @@ fn Code.from_ranked(ranked: [Tally]) -> Code {
       any earlier in ranked { earlier.note == note }
     }
 
-    invariant if are_different(ranked) {
-      every i in 0..rank { words.get(ranked[i].note) == chosen[i] }
-    }
+    invariant every i in 0..rank { words.get(ranked[i].note) == chosen[i] }
 
     words[tally.note] = chosen[rank]
     plays[chosen[rank].size] += F64(max(tally.count, 1))
@@ -98,6 +105,8 @@ pub Clash is Shown {
 pub fn Code.from_words(take words: Map<Note, Codeword>) -> Code fails Clash {
   claim succeeds == is_two_way(old words)
   claim if succeeds { identical(result.words, old words) }
+  claim never panics
+  claim terminates
 
   // With no counts to go by, each word is expected as often as its size suggests, in a long tune.
   var plays: Plays = [0.0; max_word_size + 1]

@@ -8,6 +8,9 @@ import ./note { Note, is_order, note_orders, note_slots }
 
 pub data Tally { note: Note, count: Size }
 
+// No more notes than this can be ranked by one Int each. They would fill 400 terabytes.
+pub const max_tune_size = (1 << 47) - 1
+
 // Clearing a table and reading it back takes about as long as sorting this many notes.
 const notes_worth_a_table = 1 << 12
 
@@ -36,6 +39,8 @@ pub spec fn is_ranked(tallies: [Tally]) -> Bool {
 }
 
 pub fn rank_notes(tune: [Note]) -> List<Tally> {
+  require tune.size <= max_tune_size
+  claim never panics
   claim are_tallies(result, tune) and is_ranked(result)
 
   var ranks = if tune.size < notes_worth_a_table {
@@ -108,7 +113,8 @@ fn count_by_sorting(tune: [Note]) -> List<Int> {
 }
 
 fn count_in_parts(tune: [Note], parts: Size) -> List<Int> {
-  require 0 < parts <= most_parts
+  require 0 < parts <= most_parts, tune.size <= max_tune_size
+  claim never panics
   claim are_ranks(result, tune)
 
   part_tallies = parallel.filled_by(parts, part => {

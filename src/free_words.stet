@@ -63,6 +63,7 @@ pub fn FreeWords.lengthen(edit self) -> ignorable Int {
   require @size < max_word_size
   claim @size == old @size + 1
   claim @taken == old @taken + [0] and result == free_after(old @taken)
+  claim result <= max(64, 1 << @size)
   claim every word: Codeword {
     if (old self).rules_out(word) { @rules_out(word) }
   }

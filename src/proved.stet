@@ -2,7 +2,7 @@
 // would, and its claim is proved for every input. Nothing calls them, and users can't import them.
 
 import ./code { Code }
-import ./codeword { Codeword }
+import ./count { max_tune_size }
 import ./head { BackwardHead, ForwardHead, NoCodeword }
 import ./note { Note }
 import ./pack { has_words_for, spelled }
@@ -29,7 +29,17 @@ pub fn plays_what_was_packed(code: Code, tune: [Note]) -> Bool {
     and plays_the_start_in_reverse(BackwardHead(code, strip), tune, tune.size)
 }
 
-// So they do after the strip has been saved, whatever is then in the rest of its last byte. And
+// Any tune gets a code, packs, and plays both ways, without a failure or a panic.
+pub fn plays_any_tune(tune: [Note]) -> Bool {
+  require tune.size <= max_tune_size
+  claim succeeds and result
+  claim never panics
+  claim terminates
+
+  plays_what_was_packed(Code.for_tune(tune), tune)
+}
+
+// The heads also play a strip that was saved, whatever is then in the rest of its last byte. And
 // wherever either head has got to, new heads can carry on from there in both directions.
 pub fn carries_on(code: Code, strip: Strip, tune: [Note], played: Size, position: Size) -> Bool {
   require played <= tune.size, position <= strip.bit_count
