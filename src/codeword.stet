@@ -16,6 +16,14 @@ pub Codeword is Shown {
 
 // Reads a word as it's shown, such as "0110". Returns none unless it's 1 to 20 binary digits.
 pub fn Codeword.parse(text: Str) -> Codeword? {
+  claim (result is not none)
+    == (1 <= text.size <= max_word_size and every digit in text.bytes { digit is '0' | '1' })
+  claim if result is some(word) {
+    word.size == text.size and word.bits == value_of_digits(text.bytes, 2)
+  }
+
+  claim never panics
+
   size = try WordSize.of(text.size)
   Codeword { bits: u32(try text.parse_digits(2)), size }
 }

@@ -23,6 +23,7 @@ pub WrongSize is Shown {
 pub fn Strip.from_bytes(take bytes: List<u8>, bit_count: Size) -> Strip fails WrongSize {
   claim succeeds == (bit_count <= 8 * (old bytes).size < bit_count + 8)
   claim if succeeds { result.bytes == old bytes and result.bit_count == bit_count }
+  claim never panics
 
   if bytes.size != (bit_count + 7) / 8 { fail WrongSize { byte_count: bytes.size, bit_count } }
   Strip { bytes, bit_count }
