@@ -1,4 +1,5 @@
 import crabcanon { BackwardHead, Code, ForwardHead, Note }
+import random
 import ./plain { huffman_size, is_two_way, note }
 
 fn code_for(counts: [Size]) -> Code {
@@ -27,6 +28,45 @@ test "small codes, worked by hand" {
   expect words_for([8, 4, 2, 1]) == ["0", "11", "101", "1001"]
   expect words_for([5, 5, 5, 5]) == ["00", "01", "10", "11"]
   expect words_for([0, 0, 0]) == ["00", "01", "10"]
+}
+
+test "equal counts go by pitch and then by length, with rests last" {
+  in_line = [
+    Note.tone(0, 255),
+    Note.tone(60, 1),
+    Note.tone(60, 2),
+    Note.tone(127, 1),
+    Note.rest(1),
+    Note.rest(255),
+  ]
+  var notes = in_line.reversed()
+  notes.rotate_left(each(0..6))
+  expected: List<Text> = ["000", "001", "010", "011", "100", "101"]
+  for code in [Code.for_tune(notes), Code.from_counts(Map.of(notes, tied => (tied, Size(1))))] {
+    expect code.words.keys() == in_line
+    expect code.words.map((_, word) => "{word}") == expected
+  }
+}
+
+// Counts this small tie often, and only ties could let their order show.
+type FewTimes = Size where it <= 3
+
+test "the order of the counts makes no difference" (counts: List<(Note, FewTimes)>, seed: u32) {
+  given = Map.of(counts, ((counted, count)) => (counted, Size(count)))
+  var entries = given.entry_list(), rng = random.new(seed)
+  rng.shuffle(edit entries)
+  shuffled = Map.of(entries, entry => (entry.key, entry.value))
+  expect Code.from_counts(shuffled).words.entry_list() == Code.from_counts(given).words.entry_list()
+}
+
+test "a tune of one note takes a bit a note, and an empty one takes nothing" {
+  drone = List.filled(9, Note.rest(3))
+  code = Code.for_tune(drone)
+  expect code.words.map((_, word) => "{word}") == ["0"]
+  expect code.pack(drone).bytes == [0, 0] and code.pack(drone).bit_count == 9
+
+  silence = Code.for_tune([])
+  expect silence.words.is_empty() and silence.pack([]).bytes.is_empty()
 }
 
 test "any tune plays both ways in its own code" (tune: List<Note>, picks: List<u8>) {
