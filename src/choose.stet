@@ -25,8 +25,6 @@ pub fn choose_words(counts: [Size]) -> List<Codeword> {
   best.words_by_size[equal_size] = counts.size
   proof equal_sizes_serve(best.words_by_size, equal_size, counts.size)
   for generosity in generosities {
-    invariant serves(best.words_by_size, counts.size)
-
     if make_plan(edit free, counts, total, generosity, best.packed_size) is some(better) {
       best = better
     }
@@ -124,7 +122,6 @@ fn make_plan(
 
     // These loose bounds are enough to show that nothing overflows.
     invariant -size * (1 << 26) <= clear_starts <= 1 << max_word_size
-    invariant total - served * (1 << 56) <= waiting_total <= total
     invariant -size * (1 << 76) <= packed_size <= size * (1 << 76)
 
     // Every note that's still waiting takes one more bit.
@@ -145,10 +142,9 @@ fn make_plan(
     to_earn = Int(min(earning_count >> size, 1 << 56))
     first = served
     spec clear_before = clear_starts
-    prove free_count * used_up <= 1 << 26 by { cases size }
+    prove free_count * used_up <= 1 << 26
     for _done, count in counts[first..first + free_count] {
       invariant served == first + _done and clear_starts == clear_before - _done * used_up
-      invariant clear_before - (1 << 26) <= clear_starts <= clear_before
       invariant total - served * (1 << 56) <= waiting_total <= total
 
       if count <= to_earn or not has_room(clear_starts - used_up, counts.size - served - 1) {
@@ -161,8 +157,6 @@ fn make_plan(
     }
 
     words_by_size[size] = served - first
-    prove 0 <= served - first <= free_count
-    proof one_more_size(shorter, words_by_size, size)
     free.discard_lowest(served - first)
   }
 

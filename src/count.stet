@@ -165,8 +165,6 @@ simd fn count_by_table(tune: [Note]) -> List<Tally> {
   var counts = List.filled(note_slots, 0)
   whole = tune.size - tune.size % 4
   for at in 0..whole by 4 {
-    invariant are_slot_counts(counts, tune[..at])
-
     tune.prefetch(at + 512)
     for k in 0..4 {
       invariant are_slot_counts(counts, tune[..at + k])
@@ -174,20 +172,16 @@ simd fn count_by_table(tune: [Note]) -> List<Tally> {
       proof one_more_note(counts, tune, at + k)
       counts[tune[at + k].slot()] += 1
     }
-
-    prove are_slot_counts(counts, tune[..at + 4])
   }
 
   for _done, note in tune[whole..] {
     invariant are_slot_counts(counts, tune[..whole + _done])
 
-    proof one_more_note(counts, tune, whole + _done)
     counts[note.slot()] += 1
   }
 
   var tallies = List<Tally>()
   for slot, count in counts {
-    invariant tallies.all_distinct(tally => tally.note)
     invariant every tally in tallies {
       tally.note.slot() < slot and tally.count > 0 and tally.count == tune.count_of(tally.note)
     }

@@ -79,16 +79,10 @@ pub fn FreeWords.lengthen(edit self) -> ignorable Int {
   } else {
     half = @blocks.size
     @blocks.grow_by(half, Block {})
-    for i in 0..half {
-      invariant @blocks.size == 2 * half and @blocks[..half] == shorter
-      invariant every k in half..half + i { @blocks[k].clear_end == longer[k].clear_end }
-
-      @blocks[half + i].clear_end = @blocks[i].clear_end
-    }
+    for i in 0..half { @blocks[half + i].clear_end = @blocks[i].clear_end }
 
     // Going down, no block is overwritten until it has been read.
     for i in reverse 0..half {
-      invariant @blocks.size == 2 * half
       invariant every k in 0..2 * half { @blocks[k].clear_end == longer[k].clear_end }
       invariant every k in 0..i { @blocks[k].clear_start == shorter[k].clear_start }
       invariant every k in 2 * i..2 * half { @blocks[k].clear_start == longer[k].clear_start }

@@ -91,6 +91,7 @@ pub ForwardHead is Iterator {
     claim if fails error { error.position == @position }
     claim identical(@code, old @code) and identical(@strip, old @strip)
 
+    // The kept window shows the strip's words as far as it reaches, and a fresh one shows them all.
     proof {
       words_after(@code, @strip, @position, @window, bits_left(@credit, @code.lookup.width))
       words_after(@code, @strip, @position, @strip.window_after(@position), window_size)
@@ -181,6 +182,7 @@ pub BackwardHead is Iterator {
     claim if fails error { error.position == @position }
     claim identical(@code, old @code) and identical(@strip, old @strip)
 
+    // The kept window shows the strip's words as far as it reaches, and a fresh one shows them all.
     proof {
       words_before(@code, @strip, @position, @window, bits_left(@credit, @code.lookup.width))
       words_before(@code, @strip, @position, @strip.window_before(@position), window_size)
@@ -246,6 +248,8 @@ inline fn step_carefully(code: Code, strip: Strip, position: Size, direction: Di
     window = strip.window_after(position)
     proof words_after(code, strip, position, window, window_size)
     Found { note, size } = try code.lookup.find(window, direction)
+
+    // No other word could be there, and the bits beyond this one stay in the window.
     proof {
       one_word_nearest(code, window, direction)
       shift_after(strip, position, window, window_size, size)
@@ -257,6 +261,8 @@ inline fn step_carefully(code: Code, strip: Strip, position: Size, direction: Di
     window = strip.window_before(position)
     proof words_before(code, strip, position, window, window_size)
     Found { note, size } = try code.lookup.find(window, direction)
+
+    // No other word could be there, and the bits beyond this one stay in the window.
     proof {
       one_word_nearest(code, window, direction)
       shift_before(strip, position, window, window_size, size)

@@ -168,6 +168,7 @@ inline fn fill_slots(edit slots: [Slot], word: Codeword, width: WordSize) {
 
   spare = width - word.size
   for other_bits in 0..1 << spare {
+    // A slot is done once the bits of its index that aren't the word's have been counted past.
     invariant every index in 0..slots.size {
       slots[index].first
         == if begins(word, index, width) and index % (1 << spare) < other_bits {

@@ -86,7 +86,6 @@ fn pack_by_map(words: Map<Note, Codeword>, tune: [Note]) -> Strip fails UnknownN
       and writer.room() >= tune.size * max_word_size
 
     word = words.get(note) else fail UnknownNote { note, index }
-    proof spelled_in_parts(words, tune, index, index + 1)
     writer.add(leading(word), word.size)
   }
 
@@ -151,7 +150,6 @@ fn Table.new(words: Map<Note, Codeword>) -> Table {
 
   var entries = List.filled(size, missing)
   for note, word in words {
-    invariant entries.size == size
     invariant every other: Note {
       entries.get(place_of(row_starts, other))
         == if _rest.has(other) { missing } else { entry_for(words.get(other)) }
@@ -274,12 +272,7 @@ fn append_all(edit strip: Strip, pieces: [Strip]) {
   proved require strip.has_clean_end() and every piece in pieces { piece.has_clean_end() }
   claim strip.bit_list() == (old strip).bit_list() + joined(pieces) and strip.has_clean_end()
 
-  for _done, piece in pieces {
-    invariant strip.bit_list() == (old strip).bit_list() + joined(pieces[.._done])
-      and strip.has_clean_end()
-
-    strip.append(piece)
-  }
+  for piece in pieces { strip.append(piece) }
 }
 
 // `start` is the index of the first of these notes in the whole tune.
@@ -330,7 +323,6 @@ simd fn Table.pack(self, notes: [Note], start: Size) -> Strip fails UnknownNote 
       if entry == missing { fail UnknownNote { note, index: start + at } }
       proof {
         entry_is_run(@words, note)
-        prove notes[at..at + 1] == [note]
         run_fits(writer, self, notes, at, at + 1)
       }
 
@@ -339,6 +331,5 @@ simd fn Table.pack(self, notes: [Note], start: Size) -> Strip fails UnknownNote 
     }
   }
 
-  proof spelled_size(@words, notes, max_word_size)
   writer.finish()
 }

@@ -59,7 +59,6 @@ fn plays_the_rest(start: ForwardHead, tune: [Note], played: Size) -> Bool {
 
   var head = start
   for index in played..tune.size {
-    invariant identical(head.code, start.code) and identical(head.strip, start.strip)
     invariant if is_ready { head.position == position_after(start.code, tune, index) }
 
     proof word_is_in_place(start.code, start.strip, tune, index)
@@ -77,7 +76,6 @@ fn plays_the_start_in_reverse(start: BackwardHead, tune: [Note], played: Size) -
 
   var head = start
   for index in reverse 0..played {
-    invariant identical(head.code, start.code) and identical(head.strip, start.strip)
     invariant if is_ready { head.position == position_after(start.code, tune, index) }
 
     proof word_is_in_place(start.code, start.strip, tune, index)
@@ -94,11 +92,6 @@ proof fn word_is_in_place(code: Code, strip: Strip, tune: [Note], index: Int) {
       and strip.spells(word, position_after(code, tune, index))
       and position_after(code, tune, index + 1) == position_after(code, tune, index) + word.size
   }
-
-  prove spelled(code.words, tune[..index + 1])
-    == spelled(code.words, tune[..index]) + spelled(code.words, [tune[index]])
-  prove spelled(code.words, tune)
-    == spelled(code.words, tune[..index + 1]) + spelled(code.words, tune[index + 1..])
 }
 
 // Damage never goes unreported, unless it happens to spell another tune: if a head gets to the far

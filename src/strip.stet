@@ -144,19 +144,12 @@ internal simd fn Strip.append(edit self, more: Strip) {
   edit out = @bytes[start..][..more.bytes.size + 1]
   if more.bytes.last() is some(last) {
     out[0] |= more.bytes[0] >> used
-    spec first = out[0]
-    for i in 1..more.bytes.size {
-      invariant out[0] == first
-      invariant every k in 1..i { out[k] == straddle(more.bytes[k - 1], more.bytes[k], used) }
-
-      out[i] = straddle(more.bytes[i - 1], more.bytes[i], used)
-    }
+    for i in 1..more.bytes.size { out[i] = straddle(more.bytes[i - 1], more.bytes[i], used) }
 
     out[more.bytes.size] = straddle(last, 0, used)
   }
 
   @bytes.truncate((@bit_count + 7) / 8)
-  prove is_joined(self, old self, more)
   proof joined_bytes_have_both(self, old self, more)
 }
 

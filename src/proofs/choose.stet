@@ -19,8 +19,6 @@ proof fn one_more_size(shorter: [Int], words_by_size: [Size], size: Int) {
   spec wanted = words_by_size[1..][..size]
   claim wanted == shorter + [words_by_size[size]] and are_free(wanted)
   claim wanted.sum() == shorter.sum() + words_by_size[size]
-
-  prove every i in 0..size { wanted[..i] == shorter[..i] }
 }
 
 proof fn equal_sizes_serve(words_by_size: [Size], size: Int, count: Size) {
@@ -30,7 +28,5 @@ proof fn equal_sizes_serve(words_by_size: [Size], size: Int, count: Size) {
 
   spec shorter = words_by_size[1..][..size - 1]
   all_are_free(shorter)
-  prove shorter.sum() == 0
-  one_more_size(shorter, words_by_size, size)
   prove serves_by(words_by_size, count, size)
 }

@@ -25,16 +25,6 @@ proof fn ranks_give_tallies(ranks: [Int], tallies: [Tally], tune: [Note]) {
   require every i, tally in tallies { ranks[i] == tally.note.order() - tally.count * note_orders }
   claim are_tallies(tallies, tune)
   claim is_ranked(tallies)
-
-  prove every i, tally in tallies {
-    every note in tune {
-      if ranks[i] == rank_in(tune, note) {
-        tally.note == note and tally.count == tune.count_of(note)
-      }
-    }
-  }
-
-  prove every tally in tallies { tally.count > 0 and tally.count == tune.count_of(tally.note) }
 }
 
 // The same as `are_ranks`, for notes that are given by their orders, and with the ranks in that
@@ -72,17 +62,6 @@ proof fn one_more_order(before: [Int], after: [Int], orders: [u32], next: u32) {
 
   spec more = orders + [next]
   prove rank.floor_mod(note_orders) == next and rank == next - more.count_of(next) * note_orders
-  prove every order in orders {
-    order == next or more.count_of(order) == orders.count_of(order)
-  }
-
-  prove every i in 0..after.size - 1 {
-    after[i] == before[i] and before[i].floor_mod(note_orders) < next
-  }
-}
-
-proof fn order_counts(tune: [Note], note: Note) {
-  claim tune.map(each => u32(each.order())).count_of(u32(note.order())) == tune.count_of(note)
 }
 
 proof fn orders_stand_for_notes(ranks: [Int], orders: [u32], tune: [Note]) {
@@ -90,14 +69,7 @@ proof fn orders_stand_for_notes(ranks: [Int], orders: [u32], tune: [Note]) {
     is_permutation(orders, tune.map(note => u32(note.order())))
   claim are_ranks(ranks, tune)
 
-  prove every note in tune { orders.count_of(u32(note.order())) == tune.count_of(note) } by {
-    order_counts(tune, note)
-  }
-
-  prove every note in tune { orders.has(u32(note.order())) }
-  prove every order in orders {
-    any note in tune { note.order() == order }
-  }
+  prove every note in tune { orders.count_of(u32(note.order())) == tune.count_of(note) }
 }
 
 spec fn part_start(size: Size, part: Int, parts: Int) -> Int {
@@ -127,6 +99,4 @@ proof fn one_more_note(counts: [Int], tune: [Note], at: Int) {
   spec slot = tune[at].slot()
   claim counts.size == note_slots and 0 <= counts[slot] <= at
   claim are_slot_counts(counts.with_item_at(slot, counts[slot] + 1), tune[..at + 1])
-
-  prove every note: Note { note.slot() != slot or note == tune[at] }
 }

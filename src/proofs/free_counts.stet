@@ -71,8 +71,6 @@ proof fn nothing_taken(blocks: [Block], count: Int) {
 proof fn taking_keeps_cover(blocks: [Block], size: u8, count: Int) {
   require cover_size(blocks, size)
   claim cover_size(without_lowest(blocks, count), size)
-
-  prove without_lowest(blocks, count)[0] == blocks[0].without_lowest(count)
 }
 
 proof fn all_taken(blocks: [Block], count: Int) {
@@ -81,8 +79,6 @@ proof fn all_taken(blocks: [Block], count: Int) {
 
   if blocks.size > 0 {
     prove without_lowest(blocks, count)[0].free() == 0
-    prove without_lowest(blocks, count)[1..]
-      == without_lowest(blocks[1..], count - blocks[0].free().count_ones())
     all_taken(blocks[1..], count - blocks[0].free().count_ones())
   }
 }
@@ -120,7 +116,6 @@ proof fn one_more_taken(blocks: [Block], count: Int, index: Int) {
     and before[1..] == without_lowest(blocks[1..], left)
   one_more_in_block(blocks[0], count)
   if index == 0 {
-    nothing_taken(blocks[1..], left)
     nothing_taken(blocks[1..], left + 1)
   } else {
     prove before[0].free() == 0
@@ -135,8 +130,6 @@ pub proof fn all_are_free(taken: [Int]) {
 
   spec longer = lengthened(blocks_after(taken), taken.size)
   untouched_blocks(taken + [0])
-  nothing_taken(longer, 0)
-  prove are_full(longer, u8(taken.size + 1))
   full_count(longer, u8(taken.size + 1))
 }
 
@@ -153,13 +146,8 @@ proof fn stay_full(blocks: [Block], size: u8) {
   lengthening_keeps_ruled_out(blocks, size)
   if size < 6 {
     prove lengthened(blocks, size)[0] == longer_block(blocks, size, 0)
-    cases size
   } else {
     prove double_each_bit(u32.max_value()) == u64.max_value()
-    prove every i in 0..2 * blocks.size {
-      longer_block(blocks, size, i)
-        == Block { clear_start: u64.max_value(), clear_end: u64.max_value() }
-    }
   }
 }
 
@@ -167,9 +155,7 @@ proof fn full_count(blocks: [Block], size: u8) {
   require are_full(blocks, size)
   claim free_count(blocks) == 1 << size
 
-  if size < 6 {
-    cases size
-  } else {
+  if size >= 6 {
     sum_bounds(blocks, block => block.free().count_ones(), 64, 64)
   }
 }

@@ -62,10 +62,6 @@ proof fn longer_start(blocks: [Block], size: u8, bits: Int) {
   prove every i in 0..64 {
     has_bit(double_each_bit(u32.wrap(starts)), i) == has_bit(starts, i / 2)
   }
-
-  prove every i in 0..64 {
-    has_bit(double_each_bit(u32.wrap(starts >> 32)), i) == has_bit(starts, 32 + i / 2)
-  }
 }
 
 proof fn longer_end(blocks: [Block], size: u8, bits: Int) {
@@ -87,7 +83,6 @@ proof fn stays_ruled_out(word: Codeword, blocks: [Block], size: u8) {
   spec longer = lengthened(blocks, size)
   claim is_ruled_out(word, longer, size + 1)
 
-  prove word.size <= size
   prove every bits in 0..2 << size {
     bits >> (size + 1 - word.size) != word.bits or not has_clear_start(longer, bits)
   } by {
@@ -145,9 +140,5 @@ proof fn taking_rules_out(before: [Block], after: [Block], size: u8, index: Int,
   prove has_clear_start(before, taken) and has_clear_end(before, taken)
   prove every bits in 0..1 << size {
     has_clear_start(after, bits) == (bits != taken and has_clear_start(before, bits))
-  }
-
-  prove every bits in 0..1 << size {
-    has_clear_end(after, bits) == (bits != taken and has_clear_end(before, bits))
   }
 }

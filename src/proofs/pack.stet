@@ -39,7 +39,6 @@ proof fn run_fits(writer: Writer, table: Table, notes: [Note], start: Int, end: 
     == writer.bit_list() + spelled(table.words, notes[start..end])
   claim spelled(table.words, notes[..end]).size <= writer.room()
 
-  spelled_in_parts(table.words, notes, start, end)
   spelled_size(table.words, notes[..end], table.longest)
 }
 
@@ -150,8 +149,6 @@ proof fn chunk_bounds(words: Map<Note, Codeword>, notes: [Note], number: Int, si
       has_words_for(words, notes[..start + index])
     }
   }
-
-  spelled_in_parts(words, notes, start, end)
 }
 
 proof fn chunks_have_words(words: Map<Note, Codeword>, notes: [Note], count: Int, size: Size) {
@@ -159,8 +156,5 @@ proof fn chunks_have_words(words: Map<Note, Codeword>, notes: [Note], count: Int
   require every i in 0..count { has_words_for(words, notes.chunk_up_to(i, size)) }
   claim has_words_for(words, notes[..chunk_start(notes, count, size)])
 
-  if count > 0 {
-    chunks_have_words(words, notes, count - 1, size)
-    chunk_bounds(words, notes, count - 1, size)
-  }
+  if count > 0 { chunks_have_words(words, notes, count - 1, size) }
 }

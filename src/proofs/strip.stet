@@ -54,7 +54,6 @@ proof fn joined_bit(both: Strip, first: Strip, second: Strip, at: Int) {
 
   clean_bits(first, at)
   clean_bits(second, at - first.bit_count)
-  cases first.bit_count % 8
 }
 
 proof fn joined_bytes_have_both(both: Strip, first: Strip, second: Strip) {
