@@ -154,7 +154,7 @@ pub fn FreeWords.take_lowest(edit self) -> Codeword? {
 }
 
 // Does the same as that many calls of `take_lowest`, a block at a time.
-pub fn FreeWords.discard_lowest(edit self, count: Size) {
+internal fn FreeWords.discard_lowest(edit self, count: Size) {
   proved require @taken.last() == 0
   spec shorter = (old @taken)[..old @size - 1]
   claim @size == old @size and @taken == shorter + [count]

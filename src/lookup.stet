@@ -93,7 +93,7 @@ pub spec fn is_nearest(word: Codeword, window: u64, direction: Direction) -> Boo
 inline fn fits(size: SizeInTable, width: WordSize) -> Bool { size <= width or size == unknown }
 
 // If one word began or ended another, it would take the other's slots.
-pub fn Lookup.new(words: Map<Note, Codeword>, width: WordSize) -> Lookup {
+internal fn Lookup.new(words: Map<Note, Codeword>, width: WordSize) -> Lookup {
   proved require is_two_way(words)
   claim identical(result.words, words)
 

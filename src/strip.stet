@@ -207,7 +207,7 @@ pub fn Writer.new(room_in_bits: Size) -> Writer {
 
 // Adds the highest `size` bits of the run. It writes the unfinished byte again along with them,
 // which is faster than a branch on whether a byte has filled up.
-pub inline fn Writer.add(edit self, run: u64, size: u64) {
+internal inline fn Writer.add(edit self, run: u64, size: u64) {
   require size <= max_run_size
   proved require run <<% size == 0 and @bit_count() + size <= @room()
   claim @bit_list() == (old self).bit_list() + highest_bits(run, Int(size))
