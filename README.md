@@ -61,11 +61,30 @@ A long tune is counted and packed on all cores, and gets the same code and strip
 A code's lookup tables are as large as its counts make worthwhile. So if you give `Code.from_counts` small counts for a long tune, the tune plays somewhat slower than with its real ones.
 
 ## What's proved
-- No word in a code's `words` begins or ends another, and `Code.from_words` refuses exactly the maps in which one does. For the codes that the package builds, that rule is checked on every call, and a clash would panic. That the builder always finishes with a code is only tested.
-- A code from `Code.from_counts` has a word for every note that was counted, and no note's word is longer than a rarer note's. How `Code.for_tune` counts is only tested.
-- Whatever is on the strip, `next` doesn't panic, allocate or loop forever, and never reads outside the strip's bytes or moves off the strip.
-- The functions that fetch bits for the heads return the strip's own next 57 bits, with zeros for any beyond its ends, whatever is in the rest of the last byte.
-- `next` returns none exactly when the head is at the far end. It moves on when it returns a note, and otherwise stays where it is.
+These hold for every input, short of running out of memory. src/proved.stet has the rules that take several calls, and is the place to start reading.
+
+**Packing and playing**
+- Any tune gets a code from `Code.for_tune`, and packs in it. The forward head then plays exactly its notes, the backward head plays them in reverse, and both stop. The same goes for any other code that has words for the notes.
+- That's still so for a strip that was saved, whatever is in the rest of its last byte, and for heads that carry on from between any two notes.
+- `code.pack` writes the notes' words one after another, and then zeros to the end of the byte. It fails exactly when a note has no word, and names the first such note.
+- On any strip at all, `next` plays a note exactly when that note's whole word is next on the strip, and moves over just that word. It returns none exactly at the far end. Otherwise it fails, says where, and stays there.
+- So if a head gets from one end to the other, the strip's bits are the words of the notes that it played. Damage is reported unless it spells another tune.
+- A head never reads outside the strip's bytes or moves off the strip. Neither making one nor calling `next` allocates.
+
+**Codes**
+- No word in a code's `words` begins or ends another, and `Code.from_words` refuses exactly the maps in which one does. The builder never chooses such words.
+- A code from `Code.for_tune` or `Code.from_counts` has words for just the notes that it was given, and no note's word is longer than a rarer note's.
+- `Codeword.parse` accepts exactly the texts of 1 to 20 binary digits, and returns the word that they spell. `Strip.from_bytes` accepts exactly the right number of bytes.
+
+**Panics**
+- None of the calls named above panics, and building a code, packing and `next` always finish. Two mistakes of a caller's are checked at run time instead, and do panic: giving `at` a position beyond the strip, and giving `Code.for_tune` 2^47 notes or more.
+
+The proofs rely on what Stet's own libraries claim, including that a loop on several cores gives a plain loop's result.
 
 ## What's only tested
-The packer and the lookup tables aren't proved, and nor is it that the window that a head keeps stays in step with the strip. So it's only tested that the heads play exactly the notes that were packed, and that they report an error exactly where the bits form no codeword. The tests compare both heads and the packer with a plain version that works on text (tests/plain.tests), using generated codes, damaged strips, tables of every width, and every word size at every alignment. Counting notes and choosing their words are compared with plain versions too (src/count.tests and src/choose.tests).
+- **Speed.** test/ten_million.stet fails if a tune of ten million notes takes over ten seconds. It also checks the answers that real threads give. Nothing checks the times and the memory in the tables above, so run the benchmark after a change to a hot loop.
+- **How short the words are.** The proofs would accept a builder that gave every note a word of the same size. That a code is close to Huffman's, and never worse than words of one size, is tested in tests/build.tests. src/choose.tests compares the builder with a plain version.
+- **Which word each note gets,** including how ties are broken, that the order of the counts makes no difference, and that `for_tune` and `from_counts` agree.
+- **Which two notes a `Clash` names,** and how notes, words and failures are shown as text. So it's only tested that a word which you save as text reads back.
+
+The tests also compare both heads and the packer with a plain version that works on text (tests/plain.tests), using generated codes, damaged strips and tables of every width. That guards against a mistake in what the claims themselves mean by a strip's bits.
