@@ -1,5 +1,6 @@
 #!/bin/sh
-# Adds the package to a new program that says `must not panic`, and proves that program.
+# Adds the package to a new program that says `must not panic` and makes every public call, and
+# proves that program.
 #
 # A user's proof can fail where the package's own passes, so the gate can't see this. It takes about
 # two minutes. Run it with `sh slow/strict_user.sh`.
@@ -15,16 +16,43 @@ stet add "$package" music/crabcanon
 cat > src/main.stet <<'END'
 must not panic
 
-import music/crabcanon { BackwardHead, Code, ForwardHead, Note }
+import music/crabcanon {
+  BackwardHead, Code, Codeword, ForwardHead, Note, Pitch, Strip, Ticks,
+}
 
-fn main() {
-  tune = [Note.tone(60, 2), Note.tone(64, 1), Note.rest(1), Note.tone(60, 2)]
-  code = Code.for_tune(tune)
-  strip = code.pack(tune)
-
+fn play(code: Code, strip: Strip, position: Size) {
   var lead = ForwardHead(code, strip), crab = BackwardHead(code, strip)
   while lead.next() is some(first) and crab.next() is some(second) {
     Console.print("{first} with {second}")
+  }
+
+  if position > strip.bit_count { return }
+  for note in ForwardHead.at(code, strip, position) { Console.print("{note}") }
+  for note in BackwardHead.at(code, strip, position) { Console.print("{note}") }
+}
+
+// Makes every public call, on values that the prover knows nothing about. Failures are passed up,
+// so their texts are covered too.
+fn main() {
+  var tune = List<Note>(), counts = Map<Note, Size>(), words = Map<Note, Codeword>()
+  var bytes = List<u8>(), number: Size = 0
+  for arg in Env.args() {
+    number = Size.of(arg.to_int() else continue) else continue
+    ticks = Ticks.of(arg.size) else continue
+    note = if Pitch.of(number) is some(pitch) { Note.tone(pitch, ticks) } else { Note.rest(ticks) }
+    tune.push(note)
+    counts[note] = number
+    words[note] = Codeword.parse("{number}") else continue
+    bytes.push(ticks)
+  }
+
+  if tune.size >= 1 << 47 { return }
+
+  saved = Strip.from_bytes(bytes, number)
+  for code in [Code.for_tune(tune), Code.from_counts(counts), Code.from_words(words)] {
+    for note, word in code.words { Console.print("{note} is {word}") }
+    play(code, code.pack(tune), number)
+    play(code, saved, number)
   }
 }
 END
