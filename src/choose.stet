@@ -21,28 +21,30 @@ pub fn choose_words(counts: [Size]) -> List<Codeword> {
   // With no generosity, every word has the same size, which is the least that has enough of them.
   total = counts.sum(count => i128(count))
   equal_size = max(u64(max(counts.size, 1) - 1).bit_width(), 1)
-  var best = Plan { packed_size: total * equal_size }, free = FreeWords()
-  best.words_by_size[equal_size] = counts.size
-  proof equal_sizes_serve(best.words_by_size, equal_size, counts.size)
+  var words_by_size: [Size; max_word_size + 1] = [0; max_word_size + 1]
+  words_by_size[equal_size] = counts.size
+  proof equal_sizes_serve(words_by_size, equal_size, counts.size)
+
+  var best = Plan { words_by_size, note_count: counts.size, packed_size: total * equal_size }
+  var free = FreeWords()
   for generosity in generosities {
     if make_plan(edit free, counts, total, generosity, best.packed_size) is some(better) {
       best = better
     }
   }
 
-  hand_out(edit free, best, counts.size)
+  hand_out(edit free, best)
 }
 
-fn hand_out(edit free: FreeWords, plan: Plan, count: Size) -> List<Codeword> {
-  proved require serves(plan.words_by_size, count)
+fn hand_out(edit free: FreeWords, plan: Plan) -> List<Codeword> {
   claim never panics
-  claim result.size == count and is_shortest_first(result) and have_no_clash(result)
+  claim result.size == plan.note_count and is_shortest_first(result) and have_no_clash(result)
 
   var words = List<Codeword>()
-  words.reserve_exact(count)
+  words.reserve_exact(plan.note_count)
   free.reset()
   spec wanted = plan.words_by_size[1..]
-  spec longest = longest_of(plan.words_by_size, count)
+  spec longest = longest_of(plan.words_by_size, plan.note_count)
   for size in 1..=max_word_size {
     invariant size <= longest
       and free.taken == wanted[..size - 1]
@@ -61,14 +63,15 @@ fn hand_out(edit free: FreeWords, plan: Plan, count: Size) -> List<Codeword> {
       words.push(free.take_lowest() else panic("the plan found this word free"))
     }
 
-    if words.size == count { return words }
+    if words.size == plan.note_count { return words }
   }
 
   panic("a plan has a word for every note")
 }
 
 // How many words of each size to hand out, and how many bits the tune then takes.
-data Plan { words_by_size: [Size; max_word_size + 1] = [0; max_word_size + 1], packed_size: i128 }
+type Plan { words_by_size: [Size; max_word_size + 1], note_count: Size, packed_size: i128 }
+  claim serves(@words_by_size, @note_count)
 
 // Whether the plan has a word for each of `count` notes, and asks only for words that are free.
 spec fn serves(words_by_size: [Size], count: Int) -> Bool {
@@ -110,7 +113,7 @@ fn make_plan(
 ) -> Plan? {
   proved require generosity > 0 and counts.size <= 1 << max_word_size and 0 <= total <= 1 << 76
   claim never panics
-  claim if result is some(plan) { serves(plan.words_by_size, counts.size) }
+  claim if result is some(plan) { plan.note_count == counts.size }
 
   var words_by_size: [Size; max_word_size + 1] = [0; max_word_size + 1]
   var served = 0, clear_starts = 1 << max_word_size, packed_size = i128(0), waiting_total = total
@@ -135,7 +138,7 @@ fn make_plan(
       words_by_size[size] = counts.size - served
       proof one_more_size(shorter, words_by_size, size)
       prove serves_by(words_by_size, counts.size, size)
-      return Plan { words_by_size, packed_size }
+      return Plan { words_by_size, note_count: counts.size, packed_size }
     }
 
     used_up = 1 << (max_word_size - size)
