@@ -72,7 +72,7 @@ These hold for every input, short of running out of memory. src/proved.stet has 
 - A head never reads outside the strip's bytes or moves off the strip. Neither making one nor calling `next` allocates.
 
 **Codes**
-- No word in a code's `words` begins or ends another, and `Code.from_words` refuses exactly the maps in which one does. The builder never chooses such words.
+- No word in a code's `words` begins or ends another, and `Code.from_words` refuses exactly the maps in which one does. Its `Clash` names two notes whose words do that. The builder never chooses such words.
 - A code from `Code.for_tune` or `Code.from_counts` has words for just the notes that it was given, and no note's word is longer than a rarer note's.
 - `Codeword.parse` accepts exactly the texts of 1 to 20 binary digits, and returns the word that they spell. `Strip.from_bytes` accepts exactly the right number of bytes.
 
@@ -85,6 +85,6 @@ The proofs rely on what Stet's own libraries claim, including that a loop on sev
 - **Speed.** test/ten_million.stet fails if a tune of ten million notes takes over ten seconds. It also checks the answers that real threads give. Nothing checks the times and the memory in the tables above, so run the benchmark after a change to a hot loop.
 - **How short the words are.** The proofs would accept a builder that gave every note a word of the same size. That a code is close to Huffman's, and never worse than words of one size, is tested in tests/build.tests. src/choose.tests compares the builder with a plain version.
 - **Which word each note gets,** including how ties are broken, that the order of the counts makes no difference, and that `for_tune` and `from_counts` agree.
-- **Which two notes a `Clash` names,** and how notes, words and failures are shown as text. So it's only tested that a word which you save as text reads back.
+- **How notes, words and failures are shown as text.** So it's only tested that a word which you save as text reads back.
 
 The tests also compare both heads and the packer with a plain version that works on text (tests/plain.tests), using generated codes, damaged strips and tables of every width. That guards against a mistake in what the claims themselves mean by a strip's bits.

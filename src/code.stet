@@ -101,10 +101,19 @@ pub Clash is Shown {
   }
 }
 
+// Whether these are two different notes, whose words really do clash.
+spec fn Clash.is_in(self, words: Map<Note, Codeword>) -> Bool {
+  @part != @whole
+    and words.get(@part) is some(part)
+    and words.get(@whole) is some(whole)
+    and begins_or_ends(part, whole)
+}
+
 // Makes a code from codewords that you chose, or that you saved from another code's `words`.
 pub fn Code.from_words(take words: Map<Note, Codeword>) -> Code fails Clash {
   claim succeeds == is_two_way(old words)
   claim if succeeds { identical(result.words, old words) }
+  claim if fails clash { clash.is_in(old words) }
   claim never panics
   claim terminates
 
@@ -118,6 +127,7 @@ pub fn Code.from_words(take words: Map<Note, Codeword>) -> Code fails Clash {
 fn Code.with_width(take words: Map<Note, Codeword>, width: WordSize) -> Code fails Clash {
   claim succeeds == is_two_way(old words)
   claim if succeeds { identical(result.words, old words) }
+  claim if fails clash { clash.is_in(old words) }
 
   if not is_clearly_two_way(words) and find_clash(words) is some(clash) { fail clash }
 
@@ -189,6 +199,7 @@ fn is_clearly_two_way(words: Map<Note, Codeword>) -> Bool {
 
 fn find_clash(words: Map<Note, Codeword>) -> Clash? {
   claim (result is none) == is_two_way(words)
+  claim if result is some(clash) { clash.is_in(words) }
 
   var owners = Map<Codeword, Note>()
   for note, word in words {
