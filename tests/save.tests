@@ -1,0 +1,27 @@
+// Saves a tune as the README says to, and loads it again.
+
+import bytes { Bytes }
+import crabcanon { BackwardHead, Code, Codeword, ForwardHead, Note, Strip }
+import json { Json }
+
+data Saved is Bytes, Json { words: Map<Note, Codeword>, bytes: List<u8>, bit_count: Size }
+
+fn saved_from(tune: [Note]) -> Saved {
+  code = Code.for_tune(tune)
+  strip = code.pack(tune)
+  Saved { words: code.words, bytes: strip.bytes, bit_count: strip.bit_count }
+}
+
+fn expect_plays(loaded: Saved?, tune: [Note]) {
+  saved = loaded else panic("what was saved reads back")
+  code = Code.from_words(saved.words)
+  strip = Strip.from_bytes(saved.bytes, saved.bit_count)
+  expect ForwardHead(code, strip).list() == tune
+  expect BackwardHead(code, strip).list() == tune.reversed()
+}
+
+test "any tune plays both ways after it's saved as bytes or as JSON" (tune: List<Note>) {
+  saved = saved_from(tune)
+  expect_plays(bytes.try_decode<Saved>(bytes.encode(saved)), tune)
+  expect_plays(json.try_decode<Saved>(json.encode(saved)), tune)
+}
