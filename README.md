@@ -36,7 +36,9 @@ demo/main.stet is a small music box that keeps both voices in time, and prints t
 ## The strip
 A strip is its codewords, of 1 to 20 bits each, one after another from the highest bit of each byte down. The rest of the last byte is written as zeros, and ignored when it's read.
 
-It has no header, so to save a tune, keep `strip.bytes`, `strip.bit_count` and `code.words`. It has no checksum either, so damage that happens to spell other codewords plays as other notes.
+It has no header, so to save a tune, keep `strip.bytes`, `strip.bit_count` and `code.words`. They can be the fields of a record that `is Bytes` or `is Json`, as in tests/save.tests. Load them with `Code.from_words` and `Strip.from_bytes`.
+
+It has no checksum either, so damage that happens to spell other codewords plays as other notes.
 
 ## Size and speed
 The code isn't the best possible one. On the frequencies of English letters it's within 2% of Huffman's one-way code, and on each shape of counts that's tested, it's within a bit a note.
@@ -85,6 +87,6 @@ The proofs rely on what Stet's own libraries claim, including that a loop on sev
 - **Speed.** test/ten_million.stet fails if a tune of ten million notes takes over ten seconds. It also checks the answers that real threads give. Nothing checks the times and the memory in the tables above, so run the benchmark after a change to a hot loop.
 - **How short the words are.** The proofs would accept a builder that gave every note a word of the same size. That a code is close to Huffman's, and never worse than words of one size, is tested in tests/build.tests. src/choose.tests compares the builder with a plain version.
 - **Which word each note gets,** including how ties are broken, that the order of the counts makes no difference, and that `for_tune` and `from_counts` agree.
-- **How notes, words and failures are shown as text.** So it's only tested that a word which you save as text reads back.
+- **How notes, words and failures are shown as text,** and that a code's `words` read back after you save them.
 
 The tests also compare both heads and the packer with a plain version that works on text (tests/plain.tests), using generated codes, damaged strips and tables of every width. That guards against a mistake in what the claims themselves mean by a strip's bits.

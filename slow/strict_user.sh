@@ -16,9 +16,8 @@ stet add "$package" music/crabcanon
 cat > src/main.stet <<'END'
 must not panic
 
-import music/crabcanon {
-  BackwardHead, Code, Codeword, ForwardHead, Note, Pitch, Strip, Ticks,
-}
+import json
+import music/crabcanon { BackwardHead, Code, Codeword, ForwardHead, Note, Pitch, Strip, Ticks }
 
 fn play(code: Code, strip: Strip, position: Size) {
   var lead = ForwardHead(code, strip), crab = BackwardHead(code, strip)
@@ -51,6 +50,7 @@ fn main() {
   saved = Strip.from_bytes(bytes, number)
   for code in [Code.for_tune(tune), Code.from_counts(counts), Code.from_words(words)] {
     for note, word in code.words { Console.print("{note} is {word}") }
+    Console.print(json.encode(code.words))
     play(code, code.pack(tune), number)
     play(code, saved, number)
   }

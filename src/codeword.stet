@@ -10,8 +10,13 @@ pub type WordSize = u8 where 1 <= it <= max_word_size
 // A word of `size` bits. The highest of them comes first on a strip.
 pub data Codeword { bits: u32, size: WordSize } where bits < u32(1) << size
 
-pub Codeword is Shown {
+// A word is saved as it's shown, in any format.
+pub Codeword is Shown, FromText {
+  misfit = "must be 1 to 20 binary digits"
+
   fn text(self) -> Text { u64(@bits).to_radix(2, @size) }
+
+  fn read(text: Str) -> Codeword? { Codeword.parse(text) }
 }
 
 // Reads a word as it's shown, such as "0110". Returns none unless it's 1 to 20 binary digits.

@@ -1,5 +1,8 @@
 // What a tune is made of.
 
+import bytes { Bytes }
+import json { Json }
+
 // A MIDI note number. Middle C is 60, and each step is a semitone.
 pub type Pitch = u8 where it <= 127
 
@@ -8,6 +11,9 @@ pub type Ticks = u8 where it >= 1
 
 // A rest is a note with no pitch. The same pitch at two lengths is two different notes.
 pub data Note { pitch: Pitch?, ticks: Ticks }
+
+// A note is saved as its fields, and not as it's shown.
+pub Note is Bytes, Json
 
 pub fn Note.tone(pitch: Pitch, ticks: Ticks) -> Note { Note { pitch, ticks } }
 

@@ -25,3 +25,17 @@ test "any tune plays both ways after it's saved as bytes or as JSON" (tune: List
   expect_plays(bytes.try_decode<Saved>(bytes.encode(saved)), tune)
   expect_plays(json.try_decode<Saved>(json.encode(saved)), tune)
 }
+
+const example =
+  `{"words":[[{"pitch":60,"ticks":2},"0"],[{"ticks":1},"1"]],"bytes":"QA==","bit_count":3}`
+
+test "a tune in JSON, worked by hand" {
+  tune = [Note.tone(60, 2), Note.rest(1), Note.tone(60, 2)]
+  expect json.encode(saved_from(tune)) == example
+  expect_plays(json.try_decode<Saved>(example), tune)
+}
+
+test "a saved note or word that can't exist is refused" {
+  (good, bad) = each((":60", ":128"), (":2", ":0"), (`"1"`, `"2"`), (`"1"`, `""`))
+  expect json.try_decode<Saved>(example.replace(good, bad)) is none
+}
