@@ -31,17 +31,17 @@ demo/main.stet is a small music box that keeps both voices in time, and prints t
 | `Strip.from_bytes(bytes, bit_count)` | Makes a strip from saved bytes. Fails with `WrongSize` unless there are just enough bytes. |
 | `ForwardHead(code, strip)`, `BackwardHead(code, strip)` | A head at either end. It borrows the code and the strip, keeps only its `position` in bits and a window on the next few, and works in a `for` loop. |
 | `head.next()` | Returns a note, or none at the far end. Fails with `NoCodeword` if the bits form no word, or the strip runs out inside one. |
-| `ForwardHead.at(code, strip, position)`, and the same for `BackwardHead` | Carries on from a position that either head had. A box that owns its strip can keep just two positions between frames. A position beyond the strip panics. |
+| `ForwardHead.at(code, strip, position)`, and the same for `BackwardHead` | Carries on from a position that either head had. A box that owns its strip can keep just two positions between frames. A position beyond the strip panics, and one inside a word can play notes that weren't written. |
 
 ## The strip
 A strip is its codewords, of 1 to 20 bits each, one after another from the highest bit of each byte down. The rest of the last byte is written as zeros, and ignored when it's read.
 
 It has no header, so to save a tune, keep `strip.bytes`, `strip.bit_count` and `code.words`. They can be the fields of a record that `is Bytes` or `is Json`, as in tests/save.tests. Load them with `Code.from_words` and `Strip.from_bytes`.
 
-It has no checksum either, so damage that happens to spell other codewords plays as other notes.
+It has no checksum either, so damage that happens to spell other codewords plays as other notes. That's common: in a melody of 200 notes, about half of all single flipped bits went unreported. If your storage can be damaged, keep a checksum of your own.
 
 ## Size and speed
-The code isn't the best possible one. On the frequencies of English letters it's within 2% of Huffman's one-way code, and on each shape of counts that's tested, it's within a bit a note.
+The code isn't the best possible one. On the frequencies of English letters it's within 2% of Huffman's one-way code, and on each shape of counts that's tested, it's within a bit a note. With thousands of different notes, it can be slightly more than a bit.
 
 bench/repertoire.stet gives each of its melodies a code, packs it, and plays it both ways at once. On a server with four cores, that took:
 
@@ -60,7 +60,7 @@ test/ten_million.stet times three single tunes of ten million notes, and checks 
 
 A long tune is counted and packed on all cores, and gets the same code and strip on any number of them. On one core, those two steps take about two and a half times as long.
 
-A code's lookup tables are as large as its counts make worthwhile. So if you give `Code.from_counts` small counts for a long tune, the tune plays somewhat slower than with its real ones.
+A code's lookup tables are as large as its counts make worthwhile. So give `Code.from_counts` a long tune's real counts, and not percentages. With small counts it can play about six times slower, and ten million of such a code's rarest notes take over two seconds.
 
 ## What's proved
 These hold for every input, short of running out of memory. src/proved.stet has the rules that take several calls, and is the place to start reading.
@@ -80,6 +80,7 @@ These hold for every input, short of running out of memory. src/proved.stet has 
 
 **Panics**
 - None of the calls named above panics, and building a code, packing and `next` always finish. Two mistakes of a caller's are checked at run time instead, and do panic: giving `at` a position beyond the strip, and giving `Code.for_tune` 2^47 notes or more.
+- A number that doesn't fit a parameter's type, such as a negative `bit_count`, panics in your own code before the call. So check a count or a position from outside with `Size.of`.
 
 The proofs rely on what Stet's own libraries claim, including that a loop on several cores gives a plain loop's result.
 
@@ -88,5 +89,6 @@ The proofs rely on what Stet's own libraries claim, including that a loop on sev
 - **How short the words are.** The proofs would accept a builder that gave every note a word of the same size. That a code is close to Huffman's, and never worse than words of one size, is tested in tests/build.tests. src/choose.tests compares the builder with a plain version.
 - **Which word each note gets,** including how ties are broken, that the order of the counts makes no difference, and that `for_tune` and `from_counts` agree.
 - **How notes, words and failures are shown as text,** and that a code's `words` read back after you save them.
+- **That a program which says `must not panic` can make every call.** slow/strict_user.sh checks that, and the gate doesn't run it. Such a program takes about two minutes to prove the first time.
 
 The tests also compare both heads and the packer with a plain version that works on text (tests/plain.tests), using generated codes, damaged strips and tables of every width. That guards against a mistake in what the claims themselves mean by a strip's bits.
