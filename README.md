@@ -41,7 +41,7 @@ It has no header, so to save a tune, keep `strip.bytes`, `strip.bit_count` and `
 It has no checksum either, so damage that happens to spell other codewords plays as other notes. That's common: in a melody of 200 notes, about half of all single flipped bits went unreported. If your storage can be damaged, keep a checksum of your own.
 
 ## Size and speed
-The code isn't the best possible one. On the frequencies of English letters it's within 2% of Huffman's one-way code, and on each shape of counts that's tested, it's within a bit a note. With thousands of different notes, it can be slightly more than a bit.
+The code isn't the best possible one. On the frequencies of English letters it's within 2% of Huffman's one-way code, and on each shape of counts that's tested, it's within a bit a note. On other counts, it can be slightly more than a bit.
 
 bench/repertoire.stet gives each of its melodies a code, packs it, and plays it both ways at once. On a server with four cores, that took:
 
