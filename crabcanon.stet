@@ -6,6 +6,7 @@ pub module
 import ./src/code
 import ./src/codeword
 import ./src/head
+import ./src/music_box
 import ./src/note
 import ./src/pack
 import ./src/strip
@@ -27,3 +28,11 @@ pub type WrongSize = strip.WrongSize
 pub type ForwardHead = head.ForwardHead
 pub type BackwardHead = head.BackwardHead
 pub type NoCodeword = head.NoCodeword
+
+pub type MusicBox = music_box.MusicBox
+pub type Time = music_box.Time
+pub type Voice = music_box.Voice
+pub type Strike = music_box.Strike
+pub type Sounding = music_box.Sounding
+pub type Sound = music_box.Sound
+pub type Damage = music_box.Damage

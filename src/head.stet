@@ -213,16 +213,26 @@ pub BackwardHead is Iterator {
 }
 
 // Whether the word is what a head at this position comes to next.
-spec fn is_next(word: Codeword, strip: Strip, position: Int, direction: Direction) -> Bool {
+internal spec fn is_next(
+  word: Codeword,
+  strip: Strip,
+  position: Int,
+  direction: Direction,
+) -> Bool {
   strip.spells(word, if direction is :forward { position } else { position - word.size })
 }
 
 // A word that was read, and the window that's left after it.
-data Step { note: Note, size: WordSize, window: u64 }
+internal data Step { note: Note, size: WordSize, window: u64 }
 
 // Reads a word of any size, at any distance from the ends. Returns none if the bits form no word.
 // It's inlined so that a caller's loop has `load_near_edge` in it, whose comment says why.
-inline fn step_carefully(code: Code, strip: Strip, position: Size, direction: Direction) -> Step? {
+internal inline fn step_carefully(
+  code: Code,
+  strip: Strip,
+  position: Size,
+  direction: Direction,
+) -> Step? {
   require position <= strip.bit_count
   claim if result is some(step) {
     step.size <= if direction is :forward { strip.bit_count - position } else { position }

@@ -1,0 +1,93 @@
+// A music box, which plays a strip's two voices in time.
+
+import ./code { Code }
+import ./cursor { Cursor }
+import ./note { Note }
+import ./strip { Strip }
+
+// A number of ticks. As a time, they're counted from the start of the tune.
+pub type Time = Int where it >= 0
+
+// The lead plays the notes in order, and the crab plays them in reverse.
+pub type Voice = lead | crab
+
+// A voice starts a note.
+pub data Strike { time: Time, voice: Voice, note: Note }
+
+// Shows as "2 lead E4:1".
+pub Strike is Shown {
+  fn text(self) -> Text { "{@time} {@voice.name} {@note}" }
+}
+
+// A voice's present note. If none of its ticks have passed, it's about to be struck.
+pub data Sound { note: Note, ticks_passed: u8 } where ticks_passed < note.ticks
+
+pub data Sounding { lead: Sound, crab: Sound }
+
+// At this time, the voice's next note forms no codeword. Its head would fail at this position.
+pub data Damage { voice: Voice, time: Time, position: Size }
+
+pub Damage is Shown {
+  fn text(self) -> Text {
+    "at time {@time}, the {@voice.name} found no codeword at bit {@position}"
+  }
+}
+
+// It borrows its code and its strip.
+pub type MusicBox {
+  internal readonly code: read Code,
+  internal readonly strip: read Strip,
+  pub readonly time: Time,
+  lead: Cursor,
+  crab: Cursor,
+} where lead.is_on(strip, :forward) and crab.is_on(strip, :backward)
+
+pub fn MusicBox.new(code: Code, strip: Strip) -> MusicBox {
+  lead = Cursor.at(code, strip, :forward, 0)
+  crab = Cursor.at(code, strip, :backward, strip.bit_count)
+  MusicBox { code, strip, time: 0, lead, crab }
+}
+
+pub inline fn MusicBox.is_finished(self) -> Bool {
+  @lead.place.position == @strip.bit_count and @crab.place.position == 0
+}
+
+// Returns each voice's present note, or none if the box is finished.
+pub inline fn MusicBox.sounding(self) -> Sounding? fails Damage {
+  if @is_finished() { return none }
+
+  Sounding { lead: sound_of(@lead, :lead, @time), crab: sound_of(@crab, :crab, @time) }
+}
+
+inline fn sound_of(cursor: Cursor, voice: Voice, time: Time) -> Sound fails Damage {
+  found = cursor.found else fail Damage { voice, time, position: cursor.place.position }
+  Sound { note: found.note, ticks_passed: cursor.place.ticks_passed }
+}
+
+inline fn Sound.ticks_left(self) -> u8 { @note.ticks - @ticks_passed }
+
+// Moves on by this many ticks, or to the end if that's sooner. Calls `on_strike` for each note that
+// starts on the way, earliest first, and the lead's first in a tie. A note that starts just as the
+// ticks run out is left for the next call. If it fails, the box is at the time of the damage.
+//
+// `on_strike` can't fail, since a box that stopped between two strikes of the same time would have
+// to repeat one or lose one.
+pub fn MusicBox.play(edit self, ticks: Time, on_strike: fn(Strike)) fails Damage {
+  var left = ticks
+  while left > 0 and @sounding() is some(now) {
+    if now.lead.ticks_passed == 0 {
+      on_strike(Strike { time: @time, voice: :lead, note: now.lead.note })
+    }
+
+    if now.crab.ticks_passed == 0 {
+      on_strike(Strike { time: @time, voice: :crab, note: now.crab.note })
+    }
+
+    // Nothing more happens until one of the notes ends.
+    step = u8(min(left, min(now.lead.ticks_left(), now.crab.ticks_left())))
+    lead = @lead.advanced(@code, @strip, :forward, step)
+    crab = @crab.advanced(@code, @strip, :backward, step)
+    (@time, @lead, @crab) = (@time + step, lead, crab)
+    left -= step
+  }
+}
