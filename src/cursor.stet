@@ -3,7 +3,7 @@
 // A cursor keeps a position and not a head, since it has to be able to turn back.
 
 import ./code { Code }
-import ./head { step_carefully }
+import ./head { Step, step_carefully }
 import ./lookup { Direction, Found }
 import ./strip { Strip }
 
@@ -56,6 +56,44 @@ internal inline fn Cursor.advanced(
   }
 
   Cursor.at(code, strip, direction, moved(@place.position, direction, found.size))
+}
+
+// Moves back by this many ticks, reading each earlier word from its other end. Returns none if it
+// runs out of words first.
+internal inline fn Cursor.rewound(
+  self,
+  code: Code,
+  strip: Strip,
+  direction: Direction,
+  ticks: Int,
+) -> Cursor? {
+  require @is_on(strip, direction), ticks >= 0
+  claim if result is some(cursor) { cursor.is_on(strip, direction) }
+
+  back = opposite(direction)
+  var cursor = self, left = ticks
+  while left > cursor.place.ticks_passed {
+    invariant cursor.is_on(strip, direction) and left >= 0
+
+    // Go to the last tick of the note before.
+    Step { note, size, .. } = try step_carefully(code, strip, cursor.place.position, back)
+    left -= Int(cursor.place.ticks_passed) + 1
+    place = Place {
+      position: moved(cursor.place.position, back, size),
+      ticks_passed: note.ticks - 1,
+    }
+
+    cursor = Cursor { place, found: Found { note, size } }
+  }
+
+  Cursor {
+    ..cursor,
+    place: Place { ..cursor.place, ticks_passed: cursor.place.ticks_passed - u8(left) },
+  }
+}
+
+inline fn opposite(direction: Direction) -> Direction {
+  if direction is :forward { :backward } else { :forward }
 }
 
 inline fn moved(position: Size, direction: Direction, bits: u8) -> Int {

@@ -91,3 +91,21 @@ pub fn MusicBox.play(edit self, ticks: Time, on_strike: fn(Strike)) fails Damage
     left -= step
   }
 }
+
+// Moves silently to an earlier or a later time, or to the end if that's sooner. If it fails, the
+// box is at the time of the damage.
+pub fn MusicBox.wind(edit self, time: Time) fails Damage {
+  if time < @time {
+    self = @rewound(time) else panic("a voice can read back over what it has played")
+  }
+
+  @play(time - @time, _ => {})
+}
+
+fn MusicBox.rewound(self, time: Time) -> MusicBox? {
+  require time <= @time
+
+  lead = try @lead.rewound(@code, @strip, :forward, @time - time)
+  crab = try @crab.rewound(@code, @strip, :backward, @time - time)
+  MusicBox { ..self, time, lead, crab }
+}

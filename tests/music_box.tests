@@ -56,6 +56,40 @@ test "playing can be cut up, into no ticks or the most there are" {
   expect box.time == 7
 }
 
+test "winding moves either way, and doesn't strike a note that it lands inside" {
+  code = Code.for_tune(tune)
+  strip = code.pack(tune)
+  var box = MusicBox(code, strip)
+  box.wind(6)
+  expect box.sounding() == sounds((g4, 2), (c4, 1))
+  box.wind(1)
+  expect box.sounding() == sounds((c4, 1), (g4, 1))
+  expect played(edit box, 2) == ["2 lead E4:1"]
+  box.wind(1000)
+  expect box.is_finished() and box.time == 7
+  box.wind(0)
+  expect played(edit box, 7) == all_strikes
+}
+
+test "the crab sounds what the lead does at the mirrored time" (
+  notes: List<Note>,
+  picks: List<Time>,
+) {
+  length = notes.sum(note => Int(note.ticks))
+  if length == 0 { return }
+
+  code = Code.for_tune(notes)
+  strip = code.pack(notes)
+  var box = MusicBox(code, strip)
+  for pick in picks {
+    box.wind(pick % length)
+    here = try box.sounding()
+    box.wind(length - 1 - box.time)
+    there = try box.sounding()
+    expect here.crab.note == there.lead.note
+  }
+}
+
 test "a box on an empty tune is finished at time 0" {
   code = Code.for_tune([])
   strip = code.pack([])
@@ -98,6 +132,9 @@ test "playing past damage gives every strike before it, and stops there" {
   expect box.time == 3 and not box.is_finished()
   expect box.sounding() fails Damage { voice: :lead, time: 3, position: 3 }
   expect "{damage}" == "at time 3, the lead found no codeword at bit 3"
+
+  box.wind(1)
+  expect box.sounding() == sounds((c4, 1), (c4, 1))
 }
 
 test "playing exactly as far as damage succeeds" {
@@ -105,6 +142,16 @@ test "playing exactly as far as damage succeeds" {
   strip = strip_of(damaged_bits)
   var box = MusicBox(code, strip)
   expect played(edit box, 3) == before_damage
+}
+
+test "winding reaches damage, but doesn't pass it" {
+  code = small_code()
+  strip = strip_of(damaged_bits)
+  var box = MusicBox(code, strip)
+  box.wind(3)
+  box.wind(each(0, 3))
+  expect box.wind(4) fails Damage { voice: :lead, time: 3, position: 3 }
+  expect box.time == 3
 }
 
 test "damage to one voice silences both, and the lead is named if both have it" {

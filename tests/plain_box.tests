@@ -52,6 +52,16 @@ fn PlainBox.play(edit self, ticks: Time) -> Outcome {
   Outcome { strikes }
 }
 
+fn PlainBox.wind(edit self, time: Time) -> Damage? {
+  @time = 0
+  @play(time).damage
+}
+
+fn wind(edit box: MusicBox, time: Time) -> Damage? {
+  box.wind(time) catch damage { return damage }
+  none
+}
+
 fn play(edit box: MusicBox, ticks: Time) -> Outcome {
   var outcome = Outcome {}
   box.play(ticks, strike => outcome.strikes.push(strike)) catch damage { outcome.damage = damage }
@@ -80,7 +90,7 @@ fn Count.ticks(self) -> Time {
   }
 }
 
-type Step = play(Count)
+type Step = play(Count) | wind_to(Count) | wind_back(Count)
 
 fn expect_plain_answers(words: [Text], lengths: [u8], bits: Str, steps: [Step]) {
   var notes = Map<Note, Note>(), real_words = Map<Note, Codeword>()
@@ -102,6 +112,11 @@ fn expect_plain_answers(words: [Text], lengths: [u8], bits: Str, steps: [Step]) 
   for step in steps {
     match step {
       :play(count) => expect play(edit box, count.ticks()) == model.play(count.ticks())
+      :wind_to(count) => expect wind(edit box, count.ticks()) == model.wind(count.ticks())
+      :wind_back(count) => {
+        time = max(model.time - count.ticks(), 0)
+        expect wind(edit box, time) == model.wind(time)
+      }
     }
 
     expect_same(box, model)
@@ -129,8 +144,8 @@ test "a box gives the plain answers, with or without noise in its strip" (
   expect_plain_answers(words, lengths, bits, steps)
 }
 
-test "every strip of up to nine bits gives the plain answers, a tick at a time" {
-  steps = List.filled(20, Step.play(:few(1)))
+test "every strip of up to nine bits gives the plain answers, a tick at a time each way" {
+  steps = List.filled(20, Step.play(:few(1))) + List.filled(20, Step.wind_back(:few(1)))
   for number in 1..1024 {
     bits = u64(number).to_radix(2, 1)
     expect_plain_answers(["0", "11", "101"], [2, 1, 3], bits[1..], steps)
