@@ -36,3 +36,5 @@ pub type Strike = music_box.Strike
 pub type Sounding = music_box.Sounding
 pub type Sound = music_box.Sound
 pub type Damage = music_box.Damage
+pub type Bookmark = music_box.Bookmark
+pub type WrongBookmark = music_box.WrongBookmark

@@ -11,8 +11,12 @@ import ./strip { Strip }
 internal data Place { position: Size, ticks_passed: u8 }
 
 // A place, and the note that's there. There's none at the far end, or if the bits form no word.
-internal data Cursor { place: Place, found: Found? }
-  where place.ticks_passed < (found?.note.ticks else 1)
+internal data Cursor { place: Place, found: Found? } where is_inside(place, found)
+
+// Where there's no note, no ticks can have passed.
+inline fn is_inside(place: Place, found: Found?) -> Bool {
+  place.ticks_passed < (found?.note.ticks else 1)
+}
 
 // Whether the cursor, and all of its note's word, are on the strip.
 internal inline fn Cursor.is_on(self, strip: Strip, direction: Direction) -> Bool {
@@ -36,6 +40,22 @@ internal inline fn Cursor.at(
     place: Place { position, ticks_passed: 0 },
     found: step.map(it => Found { note: it.note, size: it.size }),
   }
+}
+
+// Returns none unless the place is on the strip, and inside the note that's there.
+internal fn Cursor.resumed(
+  code: Code,
+  strip: Strip,
+  direction: Direction,
+  place: Place,
+) -> Cursor? {
+  claim if result is some(cursor) { cursor.is_on(strip, direction) and cursor.place == place }
+
+  if place.position > strip.bit_count { return none }
+
+  found = Cursor.at(code, strip, direction, place.position).found
+  if not is_inside(place, found) { return none }
+  Cursor { place, found }
 }
 
 // Moves on by some of its note's remaining ticks, or by all of them to the next note. A cursor that

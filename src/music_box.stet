@@ -1,7 +1,9 @@
 // A music box, which plays a strip's two voices in time.
 
+import bytes { Bytes }
+import json { Json }
 import ./code { Code }
-import ./cursor { Cursor }
+import ./cursor { Cursor, Place }
 import ./note { Note }
 import ./strip { Strip }
 
@@ -33,6 +35,24 @@ pub Damage is Shown {
   }
 }
 
+// Where a box was. It says nothing about the code, and of the strip only how many bits it has.
+pub type Bookmark { bit_count: Size, time: Time, lead: Place, crab: Place }
+
+pub Bookmark is Equal
+pub Bookmark is Bytes
+pub Bookmark is Json { is_saved = true }
+
+pub type WrongBookmark = other_bit_count | no_such_place
+
+pub WrongBookmark is Shown {
+  fn text(self) -> Text {
+    match self {
+      :other_bit_count => "the bookmark is from a strip with another number of bits"
+      :no_such_place => "the bookmark's place isn't on this strip"
+    }
+  }
+}
+
 // It borrows its code and its strip.
 pub type MusicBox {
   internal readonly code: read Code,
@@ -40,12 +60,36 @@ pub type MusicBox {
   pub readonly time: Time,
   lead: Cursor,
   crab: Cursor,
-} where lead.is_on(strip, :forward) and crab.is_on(strip, :backward)
+}
+  where lead.is_on(strip, :forward)
+    and crab.is_on(strip, :backward)
+    and is_reachable(time, lead.place)
+
+// Whether the lead could have taken this long to get here, at 255 ticks for each bit. Holding a
+// bookmark to this means that no box can run out of numbers for its time.
+inline fn is_reachable(time: Time, lead: Place) -> Bool {
+  (time - lead.ticks_passed).ceil_div(255) <= lead.position
+}
 
 pub fn MusicBox.new(code: Code, strip: Strip) -> MusicBox {
   lead = Cursor.at(code, strip, :forward, 0)
   crab = Cursor.at(code, strip, :backward, strip.bit_count)
   MusicBox { code, strip, time: 0, lead, crab }
+}
+
+// Carries on from a bookmark that a box gave, with the same code and strip. Checking any other
+// bookmark in full would mean reading the strip, so it may be accepted, and play wrong notes.
+pub fn MusicBox.at(code: Code, strip: Strip, bookmark: Bookmark) -> MusicBox fails WrongBookmark {
+  if bookmark.bit_count != strip.bit_count { fail :other_bit_count }
+
+  lead = Cursor.resumed(code, strip, :forward, bookmark.lead) else fail :no_such_place
+  crab = Cursor.resumed(code, strip, :backward, bookmark.crab) else fail :no_such_place
+  if not is_reachable(bookmark.time, lead.place) { fail :no_such_place }
+  MusicBox { code, strip, time: bookmark.time, lead, crab }
+}
+
+pub fn MusicBox.bookmark(self) -> Bookmark {
+  Bookmark { bit_count: @strip.bit_count, time: @time, lead: @lead.place, crab: @crab.place }
 }
 
 pub inline fn MusicBox.is_finished(self) -> Bool {
@@ -95,17 +139,17 @@ pub fn MusicBox.play(edit self, ticks: Time, on_strike: fn(Strike)) fails Damage
 // Moves silently to an earlier or a later time, or to the end if that's sooner. If it fails, the
 // box is at the time of the damage.
 pub fn MusicBox.wind(edit self, time: Time) fails Damage {
-  if time < @time {
-    self = @rewound(time) else panic("a voice can read back over what it has played")
-  }
-
+  if time < @time { self = @rewound(time) else MusicBox(@code, @strip) }
   @play(time - @time, _ => {})
 }
 
+// A box can always read back over what it has played. So this returns none only if the box came
+// from a wrong bookmark, and then the start of the strip is the one place that's sure to be right.
 fn MusicBox.rewound(self, time: Time) -> MusicBox? {
   require time <= @time
 
   lead = try @lead.rewound(@code, @strip, :forward, @time - time)
   crab = try @crab.rewound(@code, @strip, :backward, @time - time)
+  if not is_reachable(time, lead.place) { return none }
   MusicBox { ..self, time, lead, crab }
 }

@@ -90,7 +90,7 @@ fn Count.ticks(self) -> Time {
   }
 }
 
-type Step = play(Count) | wind_to(Count) | wind_back(Count)
+type Step = play(Count) | wind_to(Count) | wind_back(Count) | start_from_bookmark
 
 fn expect_plain_answers(words: [Text], lengths: [u8], bits: Str, steps: [Step]) {
   var notes = Map<Note, Note>(), real_words = Map<Note, Codeword>()
@@ -117,6 +117,7 @@ fn expect_plain_answers(words: [Text], lengths: [u8], bits: Str, steps: [Step]) 
         time = max(model.time - count.ticks(), 0)
         expect wind(edit box, time) == model.wind(time)
       }
+      :start_from_bookmark => box = MusicBox.at(code, strip, box.bookmark())
     }
 
     expect_same(box, model)
