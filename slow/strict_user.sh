@@ -16,10 +16,28 @@ stet add "$package" music/crabcanon
 cat > src/main.stet <<'END'
 must not panic
 
+import bytes as binary
 import json
 import music/crabcanon { BackwardHead, Code, Codeword, ForwardHead, Note, Pitch, Strip, Ticks }
+import music/crabcanon { Bookmark, MusicBox, Time }
+
+fn play_box(code: Code, strip: Strip, ticks: Time, saved: [u8]) {
+  var box = MusicBox(code, strip)
+  box.play(ticks, strike => Console.print("{strike}"))
+  Console.print(json.encode(box.bookmark()))
+  Console.print("{binary.encode(box.bookmark()).size} bytes")
+
+  bookmark = binary.try_decode<Bookmark>(saved) else json.decode<Bookmark>(saved)
+  box = MusicBox.at(code, strip, bookmark)
+  box.wind(ticks)
+  box.play(Int.max_value(), strike => Console.print("{strike}"))
+  if box.sounding() is some(now) { Console.print("{now} at {box.time}") }
+  Console.print("{box.is_finished()}")
+}
 
 fn play(code: Code, strip: Strip, position: Size) {
+  play_box(code, strip, position, strip.bytes)
+
   var lead = ForwardHead(code, strip), crab = BackwardHead(code, strip)
   while lead.next() is some(first) and crab.next() is some(second) {
     Console.print("{first} with {second}")

@@ -72,6 +72,8 @@ inline fn is_reachable(time: Time, lead: Place) -> Bool {
 }
 
 pub fn MusicBox.new(code: Code, strip: Strip) -> MusicBox {
+  claim result.time == 0
+
   lead = Cursor.at(code, strip, :forward, 0)
   crab = Cursor.at(code, strip, :backward, strip.bit_count)
   MusicBox { code, strip, time: 0, lead, crab }
@@ -147,6 +149,7 @@ pub fn MusicBox.wind(edit self, time: Time) fails Damage {
 // from a wrong bookmark, and then the start of the strip is the one place that's sure to be right.
 fn MusicBox.rewound(self, time: Time) -> MusicBox? {
   require time <= @time
+  claim if result is some(box) { box.time == time }
 
   lead = try @lead.rewound(@code, @strip, :forward, @time - time)
   crab = try @crab.rewound(@code, @strip, :backward, @time - time)
