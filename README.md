@@ -4,21 +4,22 @@ A variable-length code that decodes from either end, so that a simulated music b
 Add it to your project with `stet add PATH/TO/THIS/FOLDER music/crabcanon`, and then:
 
 ```stet
-import music/crabcanon { BackwardHead, Code, ForwardHead, Note }
+import music/crabcanon { Code, MusicBox, Note }
 
 fn main() {
   tune = [Note.tone(60, 2), Note.tone(64, 1), Note.rest(1), Note.tone(60, 2)]
   code = Code.for_tune(tune)
   strip = code.pack(tune)  // This takes 7 bits.
 
-  var lead = ForwardHead(code, strip), crab = BackwardHead(code, strip)
-  while lead.next() is some(first) and crab.next() is some(second) {
-    Console.print("{first} with {second}")  // The second line is "E4:1 with rest:1".
+  var box = MusicBox(code, strip)
+  while not box.is_finished() {
+    // Plays the next four ticks. The first lines are "0 lead C4:2", "0 crab C4:2" and "2 lead E4:1".
+    box.play(4, strike => Console.print("{strike.time} {strike.voice} {strike.note}"))
   }
 }
 ```
 
-demo/main.stet is a small music box that keeps both voices in time, and prints them as a piano roll. Build and run it with `stet build demo/main.stet -o tmp/demo && tmp/demo`.
+demo/main.stet prints what a box sounds at each tick as a piano roll. Build and run it with `stet build demo/main.stet -o tmp/demo && tmp/demo`.
 
 ## Calls
 | Call | What it does |
@@ -31,7 +32,24 @@ demo/main.stet is a small music box that keeps both voices in time, and prints t
 | `Strip.from_bytes(bytes, bit_count)` | Makes a strip from saved bytes. Fails with `WrongSize` unless there are just enough bytes. |
 | `ForwardHead(code, strip)`, `BackwardHead(code, strip)` | A head at either end. It borrows the code and the strip, keeps only its `position` in bits and a window on the next few, and works in a `for` loop. |
 | `head.next()` | Returns a note, or none at the far end. Fails with `NoCodeword` if the bits form no word, or the strip runs out inside one. |
-| `ForwardHead.at(code, strip, position)`, and the same for `BackwardHead` | Carries on from a position that either head had. A box that owns its strip can keep just two positions between frames. A position beyond the strip panics, and one inside a word can play notes that weren't written. |
+| `ForwardHead.at(code, strip, position)`, and the same for `BackwardHead` | Carries on from a position that either head had. A position beyond the strip panics, and one inside a word can play notes that weren't written. |
+
+## The music box
+The heads give notes, and a `MusicBox` plays them in time. Its lead voice plays the notes in order and its crab voice in reverse, both from time 0, and each note for its ticks. A time or a count of ticks is a `Time`, which is any Int from 0 up.
+
+| Call | What it does |
+|-|-|
+| `MusicBox(code, strip)` | A box at time 0. It borrows the code and the strip, and reads only each voice's first note. |
+| `box.time`, `box.is_finished()` | A box is finished at the tune's length, which is the sum of its notes' ticks. |
+| `box.play(ticks, on_strike)` | Moves on by that many ticks, or to the end if that's sooner. Calls `on_strike` with a `Strike { time, voice, note }` for each note or rest that starts at the present time or later, and before the new one. The earliest comes first, and the lead's first in a tie. `on_strike` can't fail, so catch your own failures inside it. |
+| `box.wind(time)` | Moves silently to an earlier or a later time, or to the end if that's sooner. A note that it lands inside isn't struck. |
+| `box.sounding()` | Returns a `lead` and a `crab`, each with its present `note` and its `ticks_passed`, which is 0 if it's about to be struck. Returns none if the box is finished. |
+| `box.bookmark()` | Returns a `Bookmark`, a plain value of six numbers that `is Bytes` and `is Json`. A program that owns its strip can keep just this between frames. |
+| `MusicBox.at(code, strip, bookmark)` | A box that acts just like the one that gave the bookmark. Fails with a `WrongBookmark`: `:other_bit_count` if it's from a strip with another bit count, or `:no_such_place` if no box could be there. |
+
+**Damage.** A box can go as far as the first time at which either voice's next note forms no codeword. There `sounding` fails with `Damage { voice, time, position }`, which names the lead if both voices are stuck, and the bit at which that voice's head would fail. Playing or winding any further fails in the same way, after every earlier strike, and leaves the box at that time. It can still be wound back and bookmarked.
+
+**Wrong bookmarks.** A bookmark has no checksum, and knows nothing of its strip but the bit count. One that was altered, or that's used with another code or another strip of the same size, may be refused, or may play wrong notes or report damage that isn't there. It never causes a panic, a hang or a read outside the strip.
 
 ## The strip
 A strip is its codewords, of 1 to 20 bits each, one after another from the highest bit of each byte down. The rest of the last byte is written as zeros, and ignored when it's read.
@@ -57,6 +75,8 @@ test/ten_million.stet times three single tunes of ten million notes, and checks 
 | A wandering melody | 170 | 6.31 | 5 ms | 8 ms | 105 ms |
 | Every note there is | 32,895 | 15.08 | 14 ms | 21 ms | 120 ms |
 | A drone with rare ornaments | 24 | 2.02 | 5 ms | 7 ms | 61 ms |
+
+A box keeps only its time and each voice's place and note. Playing and winding take time in proportion to the notes passed, in either direction. In test/long_box.stet, ten million notes play through in 280 ms, and winding back over half of them takes 80 ms.
 
 A long tune is counted and packed on all cores, and gets the same code and strip on any number of them. On one core, those two steps take about two and a half times as long.
 

@@ -1,7 +1,7 @@
-// A small music box. It packs a made-up melody once, runs a head in from each end, and prints what
-// the two voices play as a piano roll.
+// A small music box. It packs a made-up melody once, and prints what the two voices sound at each
+// tick as a piano roll.
 
-import crabcanon { BackwardHead, Code, ForwardHead, Note, Pitch, Ticks }
+import crabcanon { Code, MusicBox, Note, Pitch, Sound, Ticks }
 
 // Each line is a bar. Each pair is a pitch, or none for a rest, and a length in eighth notes. The
 // second half is written so that, played backwards, it harmonizes with the first.
@@ -17,28 +17,16 @@ const bars: List<List<(Pitch?, Ticks)>> = [
 const lowest = 60
 const highest = 77
 
-// A note that's sounding, and how many of its ticks have passed.
-data Voice { note: Note, ticks_played: Int = 0 }
-
-// Moves a voice on by one tick, and reads another note if its last one is over.
-fn step<E>(voice: Voice?, read_note: fn() -> Note? fails E) -> Voice? fails E {
-  if voice is some(playing) and playing.ticks_played + 1 < playing.note.ticks {
-    return Voice { ..playing, ticks_played: playing.ticks_played + 1 }
-  }
-
-  Voice { note: try read_note() }
-}
-
 // Marks the voice's pitch with `strike` as the note begins, and with a bar while it rings. A star
 // means that both voices have the same pitch.
-fn draw(edit row: [u8], voice: Voice, strike: u8) {
+fn draw(edit row: [u8], voice: Sound, strike: u8) {
   pitch = voice.note.pitch else return
   edit cell = row[2 * (pitch - lowest)]
-  cell = if cell != ' ' { '*' } else if voice.ticks_played == 0 { strike } else { '|' }
+  cell = if cell != ' ' { '*' } else if voice.ticks_passed == 0 { strike } else { '|' }
 }
 
-fn label(voice: Voice) -> Text {
-  (if voice.ticks_played == 0 { "{voice.note}" } else { "" }).pad_end(8)
+fn label(voice: Sound) -> Text {
+  (if voice.ticks_passed == 0 { "{voice.note}" } else { "" }).pad_end(8)
 }
 
 fn main() {
@@ -52,16 +40,12 @@ fn main() {
   }
 
   Console.print("\nforward crab    {"low".pad_end(2 * (highest - lowest) - 1)}high")
-  var forward_head = ForwardHead(code, strip), backward_head = BackwardHead(code, strip)
-  var lead: Voice? = none, crab: Voice? = none
-  loop {
-    lead = step(lead, () => forward_head.next())
-    crab = step(crab, () => backward_head.next())
-    (some(first), some(second)) = (lead, crab) else break
-
+  var box = MusicBox(code, strip)
+  while box.sounding() is some(now) {
     var row = List.filled(2 * (highest - lowest) + 1, u8(' '))
-    draw(edit row, first, '>')
-    draw(edit row, second, '<')
-    Console.print("{label(first)}{label(second)}[{row.utf8_lossy()}]")
+    draw(edit row, now.lead, '>')
+    draw(edit row, now.crab, '<')
+    Console.print("{label(now.lead)}{label(now.crab)}[{row.utf8_lossy()}]")
+    box.wind(box.time + 1)
   }
 }
