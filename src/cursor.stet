@@ -6,6 +6,7 @@ import ./code { Code }
 import ./head { Step, step_carefully }
 import ./lookup { Direction, Found }
 import ./strip { Strip }
+import ./timeline { found_at }
 
 // A voice has played this many ticks of the note that a head at this position would read next.
 internal data Place { position: Size, ticks_passed: u8 }
@@ -25,6 +26,11 @@ internal inline fn Cursor.is_on(self, strip: Strip, direction: Direction) -> Boo
   position <= strip.bit_count and (@found?.size else 0) <= room
 }
 
+// Whether its note is the one that's on the strip at its place.
+internal spec fn Cursor.has_read(self, code: Code, strip: Strip, direction: Direction) -> Bool {
+  @found == found_at(code, strip, direction, @place.position)
+}
+
 // A cursor that's about to strike the note at this position.
 internal inline fn Cursor.at(
   code: Code,
@@ -34,6 +40,8 @@ internal inline fn Cursor.at(
 ) -> Cursor {
   require position <= strip.bit_count
   claim result.is_on(strip, direction)
+  claim result.place == Place { position, ticks_passed: 0 }
+    and result.has_read(code, strip, direction)
 
   step = step_carefully(code, strip, position, direction)
   Cursor {
@@ -50,6 +58,10 @@ internal fn Cursor.resumed(
   place: Place,
 ) -> Cursor? {
   claim if result is some(cursor) { cursor.is_on(strip, direction) and cursor.place == place }
+  claim if result is some(cursor) { cursor.has_read(code, strip, direction) }
+  claim (result is not none)
+    == (place.position <= strip.bit_count
+      and is_inside(place, found_at(code, strip, direction, place.position)))
 
   if place.position > strip.bit_count { return none }
 
@@ -69,6 +81,7 @@ internal inline fn Cursor.advanced(
 ) -> Cursor {
   require @is_on(strip, direction)
   claim result.is_on(strip, direction)
+  claim if @has_read(code, strip, direction) { result.has_read(code, strip, direction) }
 
   found = @found else return self
   if ticks < found.note.ticks - @place.ticks_passed {
@@ -89,11 +102,15 @@ internal inline fn Cursor.rewound(
 ) -> Cursor? {
   require @is_on(strip, direction), ticks >= 0
   claim if result is some(cursor) { cursor.is_on(strip, direction) }
+  claim if @has_read(code, strip, direction) and result is some(cursor) {
+    cursor.has_read(code, strip, direction)
+  }
 
   back = opposite(direction)
   var cursor = self, left = ticks
   while left > cursor.place.ticks_passed {
     invariant cursor.is_on(strip, direction) and left >= 0
+    invariant if @has_read(code, strip, direction) { cursor.has_read(code, strip, direction) }
 
     // Go to the last tick of the note before.
     Step { note, size, .. } = try step_carefully(code, strip, cursor.place.position, back)

@@ -64,6 +64,7 @@ pub type MusicBox {
   where lead.is_on(strip, :forward)
     and crab.is_on(strip, :backward)
     and is_reachable(time, lead.place)
+  claim @lead.has_read(@code, @strip, :forward) and @crab.has_read(@code, @strip, :backward)
 
 // Whether the lead could have taken this long to get here, at 255 ticks for each bit. Holding a
 // bookmark to this means that no box can run out of numbers for its time.
@@ -73,6 +74,10 @@ inline fn is_reachable(time: Time, lead: Place) -> Bool {
 
 pub fn MusicBox.new(code: Code, strip: Strip) -> MusicBox {
   claim result.time == 0
+  claim identical(result.code, code) and identical(result.strip, strip)
+  claim never panics
+  claim never allocates
+  claim terminates
 
   lead = Cursor.at(code, strip, :forward, 0)
   crab = Cursor.at(code, strip, :backward, strip.bit_count)
@@ -82,6 +87,11 @@ pub fn MusicBox.new(code: Code, strip: Strip) -> MusicBox {
 // Carries on from a bookmark that a box gave, with the same code and strip. Checking any other
 // bookmark in full would mean reading the strip, so it may be accepted, and play wrong notes.
 pub fn MusicBox.at(code: Code, strip: Strip, bookmark: Bookmark) -> MusicBox fails WrongBookmark {
+  claim (fails :other_bit_count) == (bookmark.bit_count != strip.bit_count)
+  claim never panics
+  claim never allocates
+  claim terminates
+
   if bookmark.bit_count != strip.bit_count { fail :other_bit_count }
 
   lead = Cursor.resumed(code, strip, :forward, bookmark.lead) else fail :no_such_place
@@ -91,6 +101,11 @@ pub fn MusicBox.at(code: Code, strip: Strip, bookmark: Bookmark) -> MusicBox fai
 }
 
 pub fn MusicBox.bookmark(self) -> Bookmark {
+  claim result.bit_count == @strip.bit_count
+  claim never panics
+  claim never allocates
+  claim terminates
+
   Bookmark { bit_count: @strip.bit_count, time: @time, lead: @lead.place, crab: @crab.place }
 }
 
@@ -100,6 +115,10 @@ pub inline fn MusicBox.is_finished(self) -> Bool {
 
 // Returns each voice's present note, or none if the box is finished.
 pub inline fn MusicBox.sounding(self) -> Sounding? fails Damage {
+  claim never panics
+  claim never allocates
+  claim terminates
+
   if @is_finished() { return none }
 
   Sounding { lead: sound_of(@lead, :lead, @time), crab: sound_of(@crab, :crab, @time) }
@@ -119,6 +138,8 @@ inline fn Sound.ticks_left(self) -> u8 { @note.ticks - @ticks_passed }
 // `on_strike` can't fail, since a box that stopped between two strikes of the same time would have
 // to repeat one or lose one.
 pub fn MusicBox.play(edit self, ticks: Time, on_strike: fn(Strike)) fails Damage {
+  claim identical(@code, old @code) and identical(@strip, old @strip)
+
   var left = ticks
   while left > 0 and @sounding() is some(now) {
     if now.lead.ticks_passed == 0 {
@@ -141,6 +162,11 @@ pub fn MusicBox.play(edit self, ticks: Time, on_strike: fn(Strike)) fails Damage
 // Moves silently to an earlier or a later time, or to the end if that's sooner. If it fails, the
 // box is at the time of the damage.
 pub fn MusicBox.wind(edit self, time: Time) fails Damage {
+  claim identical(@code, old @code) and identical(@strip, old @strip)
+  claim never panics
+  claim never allocates
+  claim terminates
+
   if time < @time { self = @rewound(time) else MusicBox(@code, @strip) }
   @play(time - @time, _ => {})
 }

@@ -1,9 +1,12 @@
 // The rules that take several calls to state. Each function here uses the package as a music box
 // would, and its claim is proved for every input. Nothing calls them, and users can't import them.
 
+import bytes
+import json
 import ./code { Code }
 import ./count { max_tune_size }
 import ./head { BackwardHead, ForwardHead, NoCodeword }
+import ./music_box { Bookmark, MusicBox, Time }
 import ./note { Note }
 import ./pack { has_words_for, spelled }
 import ./strip { Strip }
@@ -125,4 +128,25 @@ pub fn play_backward(code: Code, strip: Strip) -> List<Note> fails NoCodeword {
   }
 
   notes
+}
+
+// Any box's bookmark is accepted, and gives the very same box.
+pub fn box_from_bookmark(box: MusicBox) -> MusicBox {
+  claim succeeds and identical(result, box)
+
+  MusicBox.at(box.code, box.strip, box.bookmark())
+}
+
+pub proof fn bookmark_reads_back(bookmark: Bookmark) {
+  claim bytes.try_decode<Bookmark>(bytes.encode(bookmark)) == bookmark
+  claim json.try_decode<Bookmark>(json.encode(bookmark)) == bookmark
+}
+
+// Playing adds no panic, hang or allocation to those of `on_strike`, whatever box it's given.
+pub fn play_unheard(edit box: MusicBox, ticks: Time) {
+  claim never panics
+  claim never allocates
+  claim terminates
+
+  box.play(ticks, _ => {})
 }

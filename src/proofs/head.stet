@@ -89,3 +89,25 @@ proof fn one_word_nearest(code: Code, window: u64, direction: Direction) {
     nearest_words_clash(word, other_word, window, direction)
   }
 }
+
+// So only one note's word can be next on a strip.
+internal proof fn one_word_next(code: Code, strip: Strip, position: Int, direction: Direction) {
+  claim every note, word in code.words {
+    every other, other_word in code.words {
+      if is_next(word, strip, position, direction)
+          and is_next(other_word, strip, position, direction) {
+        other == note
+      }
+    }
+  }
+
+  if 0 <= position <= strip.bit_count {
+    if direction is :forward {
+      words_after(code, strip, position, strip.window_after(position), window_size)
+      one_word_nearest(code, strip.window_after(position), direction)
+    } else {
+      words_before(code, strip, position, strip.window_before(position), window_size)
+      one_word_nearest(code, strip.window_before(position), direction)
+    }
+  }
+}
