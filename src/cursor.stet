@@ -6,7 +6,7 @@ import ./code { Code }
 import ./head { Step, step_carefully }
 import ./lookup { Direction, Found }
 import ./strip { Strip }
-import ./timeline { found_at }
+import ./timeline { found_at, reaches, spot_at, stays_ahead, stays_behind, turns_back }
 
 // A voice has played this many ticks of the note that a head at this position would read next.
 internal data Place { position: Size, ticks_passed: u8 }
@@ -29,6 +29,20 @@ internal inline fn Cursor.is_on(self, strip: Strip, direction: Direction) -> Boo
 // Whether its note is the one that's on the strip at its place.
 internal spec fn Cursor.has_read(self, code: Code, strip: Strip, direction: Direction) -> Bool {
   @found == found_at(code, strip, direction, @place.position)
+}
+
+// Whether it's where its voice should be at this time.
+internal spec fn Cursor.is_at(
+  self,
+  code: Code,
+  strip: Strip,
+  direction: Direction,
+  time: Int,
+) -> Bool {
+  spot = spot_at(code, strip, direction, time)
+  @place.position == spot.position
+    and @place.ticks_passed == spot.ticks_passed
+    and reaches(code, strip, direction, time)
 }
 
 // A cursor that's about to strike the note at this position.
@@ -78,11 +92,19 @@ internal inline fn Cursor.advanced(
   strip: Strip,
   direction: Direction,
   ticks: u8,
+  time: ProofOnly<Int>,
 ) -> Cursor {
   require @is_on(strip, direction)
   claim result.is_on(strip, direction)
   claim if @has_read(code, strip, direction) { result.has_read(code, strip, direction) }
+  claim if @has_read(code, strip, direction)
+      and @is_at(code, strip, direction, time)
+      and @found is some(found)
+      and 0 < ticks <= found.note.ticks - @place.ticks_passed {
+    result.is_at(code, strip, direction, time + ticks)
+  }
 
+  proof stays_ahead(code, strip, direction, time, ticks - 1)
   found = @found else return self
   if ticks < found.note.ticks - @place.ticks_passed {
     return Cursor { ..self, place: Place { ..@place, ticks_passed: @place.ticks_passed + ticks } }
@@ -99,6 +121,7 @@ internal inline fn Cursor.rewound(
   strip: Strip,
   direction: Direction,
   ticks: Int,
+  time: ProofOnly<Int>,
 ) -> Cursor? {
   require @is_on(strip, direction), ticks >= 0
   claim if result is some(cursor) { cursor.is_on(strip, direction) }
@@ -106,11 +129,22 @@ internal inline fn Cursor.rewound(
     cursor.has_read(code, strip, direction)
   }
 
+  spec is_in_time =
+    @has_read(code, strip, direction) and @is_at(code, strip, direction, time) and ticks <= time
+  claim if is_in_time {
+    result is some(cursor) and cursor.is_at(code, strip, direction, time - ticks)
+  }
+
   back = opposite(direction)
   var cursor = self, left = ticks
   while left > cursor.place.ticks_passed {
     invariant cursor.is_on(strip, direction) and left >= 0
     invariant if @has_read(code, strip, direction) { cursor.has_read(code, strip, direction) }
+    invariant if is_in_time { cursor.is_at(code, strip, direction, time - ticks + left) }
+
+    spec now = time - ticks + left
+    proof stays_behind(code, strip, direction, now, cursor.place.ticks_passed)
+    proof turns_back(code, strip, direction, now - cursor.place.ticks_passed)
 
     // Go to the last tick of the note before.
     Step { note, size, .. } = try step_carefully(code, strip, cursor.place.position, back)
@@ -123,6 +157,7 @@ internal inline fn Cursor.rewound(
     cursor = Cursor { place, found: Found { note, size } }
   }
 
+  proof stays_behind(code, strip, direction, time - ticks + left, left)
   Cursor {
     ..cursor,
     place: Place { ..cursor.place, ticks_passed: cursor.place.ticks_passed - u8(left) },

@@ -4,8 +4,10 @@ import bytes { Bytes }
 import json { Json }
 import ./code { Code }
 import ./cursor { Cursor, Place }
+import ./lookup { Direction }
 import ./note { Note }
 import ./strip { Strip }
+import ./timeline { both_sound, lead_keeps_up, note_at, spot_at }
 
 // A number of ticks. As a time, they're counted from the start of the tune.
 pub type Time = Int where it >= 0
@@ -72,8 +74,29 @@ inline fn is_reachable(time: Time, lead: Place) -> Bool {
   (time - lead.ticks_passed).ceil_div(255) <= lead.position
 }
 
+// Whether both voices are where they should be at the box's time. That's so of every box, unless it
+// came from a wrong bookmark.
+internal spec fn MusicBox.is_in_time(self) -> Bool {
+  @lead.is_at(@code, @strip, :forward, @time) and @crab.is_at(@code, @strip, :backward, @time)
+}
+
+// Whether the box has stopped at this time, or else as near to it as it can get.
+internal spec fn MusicBox.has_gone_to(self, time: Int) -> Bool {
+  @is_in_time() and (@time == time or (@time < time and not both_sound(@code, @strip, @time)))
+}
+
+// Whether this is what's wrong at the box's time.
+internal spec fn MusicBox.is_stopped_by(self, damage: Damage) -> Bool {
+  is_lead = note_at(@code, @strip, :forward, @time) is none
+  direction = if is_lead { Direction.forward } else { Direction.backward }
+  note_at(@code, @strip, direction, @time) is none
+    and (damage.voice is :lead) == is_lead
+    and damage.time == @time
+    and damage.position == spot_at(@code, @strip, direction, @time).position
+}
+
 pub fn MusicBox.new(code: Code, strip: Strip) -> MusicBox {
-  claim result.time == 0
+  claim result.time == 0 and result.is_in_time()
   claim identical(result.code, code) and identical(result.strip, strip)
   claim never panics
   claim never allocates
@@ -115,6 +138,15 @@ pub inline fn MusicBox.is_finished(self) -> Bool {
 
 // Returns each voice's present note, or none if the box is finished.
 pub inline fn MusicBox.sounding(self) -> Sounding? fails Damage {
+  claim (succeeds and result is none) == @is_finished()
+  claim if @is_in_time() and succeeds and result is some(now) {
+    now.lead.note == note_at(@code, @strip, :forward, @time)
+      and now.lead.ticks_passed == spot_at(@code, @strip, :forward, @time).ticks_passed
+      and now.crab.note == note_at(@code, @strip, :backward, @time)
+      and now.crab.ticks_passed == spot_at(@code, @strip, :backward, @time).ticks_passed
+  }
+
+  claim if @is_in_time() and fails damage { @is_stopped_by(damage) }
   claim never panics
   claim never allocates
   claim terminates
@@ -138,10 +170,17 @@ inline fn Sound.ticks_left(self) -> u8 { @note.ticks - @ticks_passed }
 // `on_strike` can't fail, since a box that stopped between two strikes of the same time would have
 // to repeat one or lose one.
 pub fn MusicBox.play(edit self, ticks: Time, on_strike: fn(Strike)) fails Damage {
+  spec was_in_time = (old self).is_in_time()
+  claim if was_in_time { @has_gone_to(old @time + ticks) }
+  claim fails == (@time < old @time + ticks and not @is_finished())
+  claim if was_in_time and fails damage { @is_stopped_by(damage) }
   claim identical(@code, old @code) and identical(@strip, old @strip)
 
   var left = ticks
   while left > 0 and @sounding() is some(now) {
+    invariant @time + left == old @time + ticks
+    invariant if was_in_time { @is_in_time() }
+
     if now.lead.ticks_passed == 0 {
       on_strike(Strike { time: @time, voice: :lead, note: now.lead.note })
     }
@@ -152,8 +191,8 @@ pub fn MusicBox.play(edit self, ticks: Time, on_strike: fn(Strike)) fails Damage
 
     // Nothing more happens until one of the notes ends.
     step = u8(min(left, min(now.lead.ticks_left(), now.crab.ticks_left())))
-    lead = @lead.advanced(@code, @strip, :forward, step)
-    crab = @crab.advanced(@code, @strip, :backward, step)
+    lead = @lead.advanced(@code, @strip, :forward, step, proof_only(@time))
+    crab = @crab.advanced(@code, @strip, :backward, step, proof_only(@time))
     (@time, @lead, @crab) = (@time + step, lead, crab)
     left -= step
   }
@@ -162,6 +201,10 @@ pub fn MusicBox.play(edit self, ticks: Time, on_strike: fn(Strike)) fails Damage
 // Moves silently to an earlier or a later time, or to the end if that's sooner. If it fails, the
 // box is at the time of the damage.
 pub fn MusicBox.wind(edit self, time: Time) fails Damage {
+  spec was_in_time = (old self).is_in_time()
+  claim if was_in_time { @has_gone_to(time) }
+  claim fails == (@time < time and not @is_finished())
+  claim if was_in_time and fails damage { @is_stopped_by(damage) }
   claim identical(@code, old @code) and identical(@strip, old @strip)
   claim never panics
   claim never allocates
@@ -176,9 +219,11 @@ pub fn MusicBox.wind(edit self, time: Time) fails Damage {
 fn MusicBox.rewound(self, time: Time) -> MusicBox? {
   require time <= @time
   claim if result is some(box) { box.time == time }
+  claim if @is_in_time() { result is some(box) and box.is_in_time() }
 
-  lead = try @lead.rewound(@code, @strip, :forward, @time - time)
-  crab = try @crab.rewound(@code, @strip, :backward, @time - time)
+  lead = try @lead.rewound(@code, @strip, :forward, @time - time, proof_only(@time))
+  crab = try @crab.rewound(@code, @strip, :backward, @time - time, proof_only(@time))
+  proof lead_keeps_up(@code, @strip, time)
   if not is_reachable(time, lead.place) { return none }
   MusicBox { ..self, time, lead, crab }
 }

@@ -150,3 +150,9 @@ pub fn play_unheard(edit box: MusicBox, ticks: Time) {
 
   box.play(ticks, _ => {})
 }
+
+// What a box sounds and strikes depends only on its tune and its time, however it got there.
+pub proof fn time_decides_everything(a: MusicBox, b: MusicBox) {
+  require identical(a.code, b.code), identical(a.strip, b.strip), a.is_in_time(), b.is_in_time()
+  claim if a.time == b.time { identical(a, b) }
+}

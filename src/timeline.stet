@@ -1,9 +1,12 @@
 // What each voice should be doing at each time, worked out a tick at a time from the strip's bits.
 // Only claims use this. It shares no code with the box, so that a slip there can't change it.
 
+part proofs/timeline
+
 import ./code { Code }
 import ./head { is_next, one_word_next }
 import ./lookup { Direction, Found }
+import ./note { Note }
 import ./strip { Strip }
 
 // The note whose word a head at this position comes to next.
@@ -25,4 +28,44 @@ internal spec fn found_at(code: Code, strip: Strip, direction: Direction, positi
   note =
     try code.words.keys().first_where(note => is_next(code.words[note], strip, position, direction))
   Found { note, size: code.words[note].size }
+}
+
+// The position of a voice's head before its present note, and how many of the note's ticks have
+// passed.
+internal spec data Spot { position: Int, ticks_passed: Int }
+
+// A voice that comes to the far end, or to bits that form no word, stays there.
+internal spec fn spot_at(code: Code, strip: Strip, direction: Direction, time: Int) -> Spot {
+  claim 0 <= result.ticks_passed <= max(time, 0)
+  claim result.ticks_passed < (found_at(code, strip, direction, result.position)?.note.ticks else 1)
+
+  is_forward = direction is :forward
+  if time <= 0 {
+    return Spot { position: if is_forward { 0 } else { strip.bit_count }, ticks_passed: 0 }
+  }
+
+  last = spot_at(code, strip, direction, time - 1)
+  found = found_at(code, strip, direction, last.position) else return last
+  if last.ticks_passed + 1 < found.note.ticks {
+    Spot { position: last.position, ticks_passed: last.ticks_passed + 1 }
+  } else {
+    Spot {
+      position: if is_forward { last.position + found.size } else { last.position - found.size },
+      ticks_passed: 0,
+    }
+  }
+}
+
+internal spec fn note_at(code: Code, strip: Strip, direction: Direction, time: Int) -> Note? {
+  found_at(code, strip, direction, spot_at(code, strip, direction, time).position)?.note
+}
+
+// Whether the voice has a note at every earlier time.
+internal spec fn reaches(code: Code, strip: Strip, direction: Direction, time: Int) -> Bool {
+  time >= 0 and every earlier in 0..time { note_at(code, strip, direction, earlier) is not none }
+}
+
+internal spec fn both_sound(code: Code, strip: Strip, time: Int) -> Bool {
+  note_at(code, strip, :forward, time) is not none
+    and note_at(code, strip, :backward, time) is not none
 }
