@@ -7,7 +7,10 @@ import ./cursor { Cursor, Place }
 import ./lookup { Direction }
 import ./note { Note }
 import ./strip { Strip }
-import ./timeline { both_sound, lead_keeps_up, note_at, spot_at }
+import ./timeline {
+  Onset, both_sound, lead_keeps_up, note_at, nothing_starts, onsets_before, onsets_only_grow,
+  spot_at,
+}
 
 // A number of ticks. As a time, they're counted from the start of the tune.
 pub type Time = Int where it >= 0
@@ -163,6 +166,13 @@ inline fn sound_of(cursor: Cursor, voice: Voice, time: Time) -> Sound fails Dama
 
 inline fn Sound.ticks_left(self) -> u8 { @note.ticks - @ticks_passed }
 
+// A claim can't name a callback's calls, so every strike has to go through here.
+internal inline fn give(strike: Strike, on_strike: fn(Strike)) { on_strike(strike) }
+
+internal spec fn Strike.onset(self) -> Onset {
+  Onset { time: @time, direction: if @voice is :lead { :forward } else { :backward }, note: @note }
+}
+
 // Moves on by this many ticks, or to the end if that's sooner. Calls `on_strike` for each note that
 // starts on the way, earliest first, and the lead's first in a tie. A note that starts just as the
 // ticks run out is left for the next call. If it fails, the box is at the time of the damage.
@@ -172,6 +182,18 @@ inline fn Sound.ticks_left(self) -> u8 { @note.ticks - @ticks_passed }
 pub fn MusicBox.play(edit self, ticks: Time, on_strike: fn(Strike)) fails Damage {
   spec was_in_time = (old self).is_in_time()
   claim if was_in_time { @has_gone_to(old @time + ticks) }
+
+  // It gives just the onsets from the old time up to the new one, each once and in order.
+  spec earlier = onsets_before(old @code, old @strip, old @time).size
+  spec onsets = onsets_before(old @code, old @strip, old @time + ticks)
+  claim before give(strike, _) {
+    if was_in_time { onsets.get(earlier + give.calls.size) == strike.onset() }
+  }
+
+  claim if was_in_time {
+    earlier + give.calls.size == onsets_before(@code, @strip, @time).size
+  }
+
   claim fails == (@time < old @time + ticks and not @is_finished())
   claim if was_in_time and fails damage { @is_stopped_by(damage) }
   claim identical(@code, old @code) and identical(@strip, old @strip)
@@ -180,17 +202,23 @@ pub fn MusicBox.play(edit self, ticks: Time, on_strike: fn(Strike)) fails Damage
   while left > 0 and @sounding() is some(now) {
     invariant @time + left == old @time + ticks
     invariant if was_in_time { @is_in_time() }
+    invariant if was_in_time {
+      earlier + give.calls.size == onsets_before(@code, @strip, @time).size
+    }
+
+    proof onsets_only_grow(@code, @strip, @time + 1, old @time + ticks)
 
     if now.lead.ticks_passed == 0 {
-      on_strike(Strike { time: @time, voice: :lead, note: now.lead.note })
+      give(Strike { time: @time, voice: :lead, note: now.lead.note }, on_strike)
     }
 
     if now.crab.ticks_passed == 0 {
-      on_strike(Strike { time: @time, voice: :crab, note: now.crab.note })
+      give(Strike { time: @time, voice: :crab, note: now.crab.note }, on_strike)
     }
 
     // Nothing more happens until one of the notes ends.
     step = u8(min(left, min(now.lead.ticks_left(), now.crab.ticks_left())))
+    proof nothing_starts(@code, @strip, @time, step)
     lead = @lead.advanced(@code, @strip, :forward, step, proof_only(@time))
     crab = @crab.advanced(@code, @strip, :backward, step, proof_only(@time))
     (@time, @lead, @crab) = (@time + step, lead, crab)

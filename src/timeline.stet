@@ -69,3 +69,24 @@ internal spec fn both_sound(code: Code, strip: Strip, time: Int) -> Bool {
   note_at(code, strip, :forward, time) is not none
     and note_at(code, strip, :backward, time) is not none
 }
+
+// A Strike, in a proof's own numbers.
+internal spec data Onset { time: Int, direction: Direction, note: Note }
+
+// The note that the voice starts at this time, if there is one.
+internal spec fn onset_at(code: Code, strip: Strip, direction: Direction, time: Int) -> [Onset] {
+  note = note_at(code, strip, direction, time) else return []
+  if spot_at(code, strip, direction, time).ticks_passed == 0 {
+    [Onset { time, direction, note }]
+  } else {
+    []
+  }
+}
+
+// All the notes that start before this time, earliest first, and the lead's first in a tie.
+internal spec fn onsets_before(code: Code, strip: Strip, time: Int) -> [Onset] {
+  if time <= 0 { return [] }
+  onsets_before(code, strip, time - 1)
+    + onset_at(code, strip, :forward, time - 1)
+    + onset_at(code, strip, :backward, time - 1)
+}

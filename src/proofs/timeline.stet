@@ -65,3 +65,34 @@ internal proof fn lead_keeps_up(code: Code, strip: Strip, time: Int) {
 
   if time > 0 { lead_keeps_up(code, strip, time - 1) }
 }
+
+spec fn lasts(code: Code, strip: Strip, direction: Direction, time: Int, ticks: Int) -> Bool {
+  note_at(code, strip, direction, time) is some(note)
+    and spot_at(code, strip, direction, time).ticks_passed + ticks <= note.ticks
+}
+
+// While both voices hold their notes, nothing else starts.
+internal proof fn nothing_starts(code: Code, strip: Strip, time: Int, ticks: Int) {
+  claim if time >= 0
+      and ticks > 0
+      and lasts(code, strip, :forward, time, ticks)
+      and lasts(code, strip, :backward, time, ticks) {
+    onsets_before(code, strip, time + ticks)
+      == onsets_before(code, strip, time)
+        + onset_at(code, strip, :forward, time)
+        + onset_at(code, strip, :backward, time)
+  }
+
+  stays_ahead(code, strip, :forward, time, ticks - 1)
+  stays_ahead(code, strip, :backward, time, ticks - 1)
+  if ticks > 1 { nothing_starts(code, strip, time, ticks - 1) }
+}
+
+internal proof fn onsets_only_grow(code: Code, strip: Strip, time: Int, later: Int) {
+  decreases max(later - time, 0)
+  claim if time <= later {
+    onsets_before(code, strip, time).is_prefix_of(onsets_before(code, strip, later))
+  }
+
+  if time < later { onsets_only_grow(code, strip, time, later - 1) }
+}
