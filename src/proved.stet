@@ -1,15 +1,22 @@
 // The rules that take several calls to state. Each function here uses the package as a music box
 // would, and its claim is proved for every input. Nothing calls them, and users can't import them.
 
+part proofs/proved
+
 import bytes
 import json
 import ./code { Code }
 import ./count { max_tune_size }
 import ./head { BackwardHead, ForwardHead, NoCodeword }
-import ./music_box { Bookmark, MusicBox, Time }
+import ./lookup { Direction }
+import ./music_box { Bookmark, MusicBox, Sounding, Time, give }
 import ./note { Note }
 import ./pack { has_words_for, spelled }
 import ./strip { Strip }
+import ./timeline {
+  Onset, Spot, found_at, note_at, onset_at, onsets_before, onsets_only_grow, reaches, spot_at,
+  stays_ahead,
+}
 
 // Whether the strip's bits are the tune's words. The rest of its last byte may be anything.
 spec fn holds(code: Code, strip: Strip, tune: [Note]) -> Bool {
@@ -155,4 +162,75 @@ pub fn play_unheard(edit box: MusicBox, ticks: Time) {
 pub proof fn time_decides_everything(a: MusicBox, b: MusicBox) {
   require identical(a.code, b.code), identical(a.strip, b.strip), a.is_in_time(), b.is_in_time()
   claim if a.time == b.time { identical(a, b) }
+}
+
+spec fn length(notes: [Note]) -> Int { notes.sum(note => Int(note.ticks)) }
+
+// The note that a voice plays after this many others, and when it starts.
+spec fn nth_onset(tune: [Note], direction: Direction, count: Int) -> Onset {
+  require 0 <= count < tune.size
+
+  note = tune[if direction is :forward { count } else { tune.size - 1 - count }]
+  Onset { time: time_after(tune, direction, count), direction, note }
+}
+
+spec fn time_after(tune: [Note], direction: Direction, count: Int) -> Int {
+  require 0 <= count <= tune.size
+
+  length(if direction is :forward { tune[..count] } else { tune[tune.size - count..] })
+}
+
+// Whether the box is on an undamaged strip of this tune, and didn't come from a wrong bookmark.
+spec fn plays(box: MusicBox, tune: [Note]) -> Bool {
+  holds(box.code, box.strip, tune) and box.is_in_time()
+}
+
+// Winding never fails on an undamaged strip, and the box is finished just at the tune's length.
+pub fn wind_in_tune(edit box: MusicBox, tune: [Note], time: Time) {
+  claim if plays(old box, tune) {
+    succeeds
+      and plays(box, tune)
+      and box.time == min(time, length(tune))
+      and box.is_finished() == (time >= length(tune))
+  }
+
+  proof ends_at_length(box.code, box.strip, tune, :forward)
+  proof ends_at_length(box.code, box.strip, tune, :backward)
+  box.wind(time)
+}
+
+// Each voice sounds each of its notes for all of that note's ticks.
+pub fn sounding_in_tune(
+  box: MusicBox,
+  tune: [Note],
+  direction: Direction,
+  count: Size,
+) -> Sounding? {
+  require count < tune.size
+  spec onset = nth_onset(tune, direction, count)
+  claim if plays(box, tune) and onset.time <= box.time < onset.time + onset.note.ticks {
+    succeeds and result is some(now) and {
+      sound = if direction is :forward { now.lead } else { now.crab }
+      sound.note == onset.note and sound.ticks_passed == box.time - onset.time
+    }
+  }
+
+  proof ends_at_length(box.code, box.strip, tune, :forward)
+  proof ends_at_length(box.code, box.strip, tune, :backward)
+  proof note_is_in_time(box.code, box.strip, tune, direction, count)
+  box.sounding()
+}
+
+// In a tune of length L, the crab sounds at time t the note that the lead sounds at L - 1 - t.
+pub fn crab_mirrors_lead(a: MusicBox, b: MusicBox, tune: [Note]) -> Bool {
+  claim if plays(a, tune) and plays(b, tune) and a.time + b.time == length(tune) - 1 {
+    succeeds and result
+  }
+
+  proof ends_at_length(a.code, a.strip, tune, :forward)
+  proof ends_at_length(a.code, a.strip, tune, :backward)
+  proof ends_at_length(b.code, b.strip, tune, :forward)
+  proof ends_at_length(b.code, b.strip, tune, :backward)
+  proof mirrored(a.code, a.strip, b.code, b.strip, tune, a.time)
+  a.sounding() is some(here) and b.sounding() is some(there) and here.crab.note == there.lead.note
 }

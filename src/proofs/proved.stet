@@ -1,0 +1,126 @@
+// Lemmas that tie the timeline of an undamaged strip to its tune.
+
+part of proved
+
+// Where a voice's head is after this many notes.
+spec fn head_after(code: Code, tune: [Note], direction: Direction, count: Int) -> Int {
+  require 0 <= count <= tune.size
+
+  position_after(code, tune, if direction is :forward { count } else { tune.size - count })
+}
+
+proof fn one_more_note(tune: [Note], direction: Direction, count: Int) {
+  require 0 <= count < tune.size
+
+  spec onset = nth_onset(tune, direction, count)
+  claim time_after(tune, direction, count + 1) == onset.time + onset.note.ticks
+  claim 0 <= onset.time and time_after(tune, direction, count + 1) <= length(tune)
+
+  if direction is :backward {
+    prove tune[tune.size - count - 1..] == [onset.note] + tune[tune.size - count..]
+  }
+}
+
+proof fn note_is_next(code: Code, strip: Strip, tune: [Note], direction: Direction, count: Int) {
+  require 0 <= count < tune.size
+
+  spec position = head_after(code, tune, direction, count)
+  claim if holds(code, strip, tune) {
+    found_at(code, strip, direction, position) is some(found)
+      and found.note == nth_onset(tune, direction, count).note
+      and head_after(code, tune, direction, count + 1)
+        == if direction is :forward { position + found.size } else { position - found.size }
+  }
+
+  word_is_in_place(
+    code,
+    strip,
+    tune,
+    if direction is :forward { count } else { tune.size - 1 - count },
+  )
+}
+
+proof fn starts_in_time(code: Code, strip: Strip, tune: [Note], direction: Direction, count: Int) {
+  require 0 <= count <= tune.size
+
+  spec time = time_after(tune, direction, count)
+  claim if holds(code, strip, tune) {
+    spot_at(code, strip, direction, time)
+        == Spot { position: head_after(code, tune, direction, count), ticks_passed: 0 }
+      and reaches(code, strip, direction, time)
+  }
+
+  if count > 0 {
+    spec onset = nth_onset(tune, direction, count - 1)
+    starts_in_time(code, strip, tune, direction, count - 1)
+    one_more_note(tune, direction, count - 1)
+    note_is_next(code, strip, tune, direction, count - 1)
+    stays_ahead(code, strip, direction, onset.time, onset.note.ticks - 1)
+  }
+}
+
+proof fn note_is_in_time(code: Code, strip: Strip, tune: [Note], direction: Direction, count: Int) {
+  require 0 <= count < tune.size
+
+  spec onset = nth_onset(tune, direction, count)
+  claim 0 <= onset.time and onset.time + onset.note.ticks <= length(tune)
+  claim if holds(code, strip, tune) {
+    every time in onset.time..onset.time + onset.note.ticks {
+      note_at(code, strip, direction, time) == onset.note
+        and spot_at(code, strip, direction, time).ticks_passed == time - onset.time
+    }
+  }
+
+  starts_in_time(code, strip, tune, direction, count)
+  one_more_note(tune, direction, count)
+  note_is_next(code, strip, tune, direction, count)
+  stays_ahead(code, strip, direction, onset.time, onset.note.ticks - 1)
+}
+
+proof fn ends_at_length(code: Code, strip: Strip, tune: [Note], direction: Direction) {
+  claim if holds(code, strip, tune) {
+    reaches(code, strip, direction, length(tune))
+      and note_at(code, strip, direction, length(tune)) is none
+      and spot_at(code, strip, direction, length(tune)).position
+        == if direction is :forward { strip.bit_count } else { 0 }
+  }
+
+  starts_in_time(code, strip, tune, direction, tune.size)
+}
+
+// How many of the tune's first `count` notes the lead has finished by this time.
+spec fn notes_finished(tune: [Note], count: Int, time: Int) -> Int {
+  require 0 <= count <= tune.size
+  claim 0 <= result <= count
+  claim if 0 <= time < length(tune[..count]) {
+    result < count and length(tune[..result]) <= time < length(tune[..result + 1])
+  }
+
+  if count == 0 { return 0 }
+  if time >= length(tune[..count - 1]) { count - 1 } else { notes_finished(tune, count - 1, time) }
+}
+
+proof fn mirrored(
+  code: Code,
+  strip: Strip,
+  other_code: Code,
+  other_strip: Strip,
+  tune: [Note],
+  time: Int,
+) {
+  spec mirror = length(tune) - 1 - time
+  claim if holds(code, strip, tune)
+      and holds(other_code, other_strip, tune)
+      and 0 <= time < length(tune) {
+    note_at(code, strip, :backward, time) == note_at(other_code, other_strip, :forward, mirror)
+  }
+
+  if 0 <= time < length(tune) {
+    spec count = notes_finished(tune, tune.size, mirror)
+    one_more_note(tune, :forward, count)
+    prove time_after(tune, :backward, tune.size - 1 - count)
+      == length(tune) - length(tune[..count + 1])
+    note_is_in_time(other_code, other_strip, tune, :forward, count)
+    note_is_in_time(code, strip, tune, :backward, tune.size - 1 - count)
+  }
+}
