@@ -234,3 +234,53 @@ pub fn crab_mirrors_lead(a: MusicBox, b: MusicBox, tune: [Note]) -> Bool {
   proof mirrored(a.code, a.strip, b.code, b.strip, tune, a.time)
   a.sounding() is some(here) and b.sounding() is some(there) and here.crab.note == there.lead.note
 }
+
+// However the playing of a whole tune is cut up, it gives the same list of strikes.
+pub fn play_in_pieces(code: Code, strip: Strip, tune: [Note], pieces: [Time]) {
+  spec is_tune = holds(code, strip, tune)
+  spec onsets = onsets_before(code, strip, length(tune))
+  claim before give(strike, _) {
+    if is_tune { onsets.get(give.calls.size) == strike.onset() }
+  }
+
+  claim if is_tune { succeeds }
+  claim if is_tune and pieces.sum() >= length(tune) { give.calls.size == onsets.size }
+
+  proof ends_at_length(code, strip, tune, :forward)
+  proof ends_at_length(code, strip, tune, :backward)
+  var box = MusicBox(code, strip)
+  for index, ticks in pieces {
+    invariant identical(box.code, code) and identical(box.strip, strip) and box.is_in_time()
+    invariant if is_tune { box.time == min(pieces[..index].sum(), length(tune)) }
+    invariant give.calls.size == onsets_before(code, strip, box.time).size
+
+    proof onsets_only_grow(code, strip, box.time + ticks, length(tune))
+    proof nothing_after_end(code, strip, tune, box.time + ticks)
+    box.play(ticks, _ => {})
+  }
+}
+
+// In that list, each voice has every note exactly once, at its time.
+pub proof fn each_note_is_struck_once(
+  code: Code,
+  strip: Strip,
+  tune: [Note],
+  direction: Direction,
+) {
+  require holds(code, strip, tune)
+  claim onsets_of(onsets_before(code, strip, length(tune)), direction)
+    == first_onsets(tune, direction, tune.size)
+
+  strikes_in_time(code, strip, tune, direction, tune.size)
+}
+
+spec fn onsets_of(onsets: [Onset], direction: Direction) -> [Onset] {
+  onsets.filter(onset => onset.direction == direction)
+}
+
+spec fn first_onsets(tune: [Note], direction: Direction, count: Int) -> [Onset] {
+  require 0 <= count <= tune.size
+
+  if count == 0 { return [] }
+  first_onsets(tune, direction, count - 1) + [nth_onset(tune, direction, count - 1)]
+}

@@ -124,3 +124,65 @@ proof fn mirrored(
     note_is_in_time(code, strip, tune, :backward, tune.size - 1 - count)
   }
 }
+
+proof fn nothing_after_end(code: Code, strip: Strip, tune: [Note], time: Int) {
+  claim if holds(code, strip, tune) and time >= length(tune) {
+    onsets_before(code, strip, time) == onsets_before(code, strip, length(tune))
+      and note_at(code, strip, :forward, time) is none
+      and note_at(code, strip, :backward, time) is none
+  }
+
+  ends_at_length(code, strip, tune, :forward)
+  ends_at_length(code, strip, tune, :backward)
+  if time > 0 { nothing_after_end(code, strip, tune, time - 1) }
+}
+
+proof fn one_more_tick(code: Code, strip: Strip, direction: Direction, time: Int) {
+  require time >= 0
+  claim onsets_of(onsets_before(code, strip, time + 1), direction)
+    == onsets_of(onsets_before(code, strip, time), direction)
+      + onset_at(code, strip, direction, time)
+}
+
+// A note is struck at its first tick, and not at the others.
+proof fn struck_once(
+  code: Code,
+  strip: Strip,
+  tune: [Note],
+  direction: Direction,
+  count: Int,
+  ticks: Int,
+) {
+  require 0 <= count < tune.size, ticks > 0
+
+  spec onset = nth_onset(tune, direction, count)
+  claim if holds(code, strip, tune) and ticks <= onset.note.ticks {
+    onsets_of(onsets_before(code, strip, onset.time + ticks), direction)
+      == onsets_of(onsets_before(code, strip, onset.time), direction) + [onset]
+  }
+
+  note_is_in_time(code, strip, tune, direction, count)
+  one_more_tick(code, strip, direction, onset.time + ticks - 1)
+  if ticks > 1 { struck_once(code, strip, tune, direction, count, ticks - 1) }
+}
+
+proof fn strikes_in_time(code: Code, strip: Strip, tune: [Note], direction: Direction, count: Int) {
+  require 0 <= count <= tune.size
+  claim if holds(code, strip, tune) {
+    onsets_of(onsets_before(code, strip, time_after(tune, direction, count)), direction)
+      == first_onsets(tune, direction, count)
+  }
+
+  if count > 0 {
+    strikes_in_time(code, strip, tune, direction, count - 1)
+    one_more_note(tune, direction, count - 1)
+    struck_once(
+      code,
+      strip,
+      tune,
+      direction,
+      count - 1,
+      nth_onset(tune, direction, count - 1).note.ticks,
+    )
+  }
+}
