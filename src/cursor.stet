@@ -138,7 +138,6 @@ internal inline fn Cursor.rewound(
   back = opposite(direction)
   var cursor = self, left = ticks
   while left > cursor.place.ticks_passed {
-    invariant cursor.is_on(strip, direction) and left >= 0
     invariant if @has_read(code, strip, direction) { cursor.has_read(code, strip, direction) }
     invariant if is_in_time { cursor.is_at(code, strip, direction, time - ticks + left) }
 

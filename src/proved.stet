@@ -229,7 +229,6 @@ pub fn crab_mirrors_lead(a: MusicBox, b: MusicBox, tune: [Note]) -> Bool {
 
   proof ends_at_length(a.code, a.strip, tune, :forward)
   proof ends_at_length(a.code, a.strip, tune, :backward)
-  proof ends_at_length(b.code, b.strip, tune, :forward)
   proof ends_at_length(b.code, b.strip, tune, :backward)
   proof mirrored(a.code, a.strip, b.code, b.strip, tune, a.time)
   a.sounding() is some(here) and b.sounding() is some(there) and here.crab.note == there.lead.note

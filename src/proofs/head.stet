@@ -107,7 +107,7 @@ internal proof fn one_word_next(code: Code, strip: Strip, position: Int, directi
       one_word_nearest(code, strip.window_after(position), direction)
     } else {
       words_before(code, strip, position, strip.window_before(position), window_size)
-      one_word_nearest(code, strip.window_before(position), direction)
+      one_word_nearest(code, strip.window_before(position), direction)  // No word ends another.
     }
   }
 }

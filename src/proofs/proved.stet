@@ -74,6 +74,8 @@ proof fn note_is_in_time(code: Code, strip: Strip, tune: [Note], direction: Dire
   starts_in_time(code, strip, tune, direction, count)
   one_more_note(tune, direction, count)
   note_is_next(code, strip, tune, direction, count)
+
+  // What's true at the note's first tick stays true until its last.
   stays_ahead(code, strip, direction, onset.time, onset.note.ticks - 1)
 }
 
@@ -117,7 +119,8 @@ proof fn mirrored(
 
   if 0 <= time < length(tune) {
     spec count = notes_finished(tune, tune.size, mirror)
-    one_more_note(tune, :forward, count)
+
+    // The crab starts a note as long after time 0 as the lead ends it before the tune's end.
     prove time_after(tune, :backward, tune.size - 1 - count)
       == length(tune) - length(tune[..count + 1])
     note_is_in_time(other_code, other_strip, tune, :forward, count)
