@@ -1,6 +1,6 @@
 // Bookmarks that are kept, saved, altered, or used with the wrong strip.
 
-import bytes
+import bytes { Bytes }
 import crabcanon { Bookmark, Code, Damage, MusicBox, Strip }
 import json { Json }
 import ./music_box { all_strikes, c4, damaged_bits, g4, played, small_code, sounds, tune }
@@ -27,6 +27,15 @@ test "a box carries on from a bookmark that was saved as bytes or as JSON" {
   expect played(edit box, 1) == ["5 crab C4:2"]
   box.wind(0)
   expect played(edit box, 7) == all_strikes
+}
+
+data SavedTune is Bytes, Json { strip_bytes: List<u8>, bookmark: Bookmark }
+
+test "a bookmark can be saved in a record of one's own" {
+  strip = strip_of("011101")
+  saved = SavedTune { strip_bytes: strip.bytes, bookmark: bookmark_at(small_code(), strip, 2) }
+  expect bytes.try_decode<SavedTune>(bytes.encode(saved)) == saved
+  expect json.try_decode<SavedTune>(json.encode(saved)) == saved
 }
 
 test "a bookmark from a strip with another bit count is refused" {
