@@ -76,11 +76,11 @@ test/ten_million.stet times three single tunes of ten million notes, and checks 
 | Every note there is | 32,895 | 15.08 | 14 ms | 21 ms | 120 ms |
 | A drone with rare ornaments | 24 | 2.02 | 5 ms | 7 ms | 61 ms |
 
-A box keeps only its time and each voice's place and note. Playing and winding take time in proportion to the notes passed, in either direction. In test/long_box.stet, ten million notes play through in 280 ms, and winding back over half of them takes 80 ms.
+A box keeps only its time and each voice's place and note. Playing and winding take time in proportion to the notes passed, in either direction. In test/long_box.stet, ten million notes play through in about 250 ms, and winding back over half of them takes 80 ms. Ten million of every tone there is took 620 ms.
 
 A long tune is counted and packed on all cores, and gets the same code and strip on any number of them. On one core, those two steps take about two and a half times as long.
 
-A code's lookup tables are as large as its counts make worthwhile. So give `Code.from_counts` a long tune's real counts, and not percentages. With small counts it can play about six times slower, and ten million of such a code's rarest notes take over two seconds.
+A code's lookup tables are as large as its counts make worthwhile. So give `Code.from_counts` a long tune's real counts, and not percentages. With small counts it can play about six times slower, and ten million of such a code's rarest notes take over two seconds with the heads, and under four in a box.
 
 ## What's proved
 These hold for every input, short of running out of memory. src/proved.stet has the rules that take several calls, and is the place to start reading.
@@ -98,6 +98,19 @@ These hold for every input, short of running out of memory. src/proved.stet has 
 - A code from `Code.for_tune` or `Code.from_counts` has words for just the notes that it was given, and no note's word is longer than a rarer note's.
 - `Codeword.parse` accepts exactly the texts of 1 to 20 binary digits, and returns the word that they spell. `Strip.from_bytes` accepts exactly the right number of bytes.
 
+**The music box**
+
+The first five are about any box that didn't come from a wrong bookmark. src/timeline.stet says what they mean by a voice's note at a time.
+- Two boxes with the same code, strip and time are the same in every way, however they were played, wound or bookmarked. So they sound and strike the same.
+- On any strip, `play` gives just the strikes from the old time up to the new one, each once and in order. `play` and `wind` stop at the time that was asked for, or else at the first time at which a voice has no note. Then they fail unless the box is finished, and the `Damage` has that time, the first such voice and its position. So does that of `sounding`.
+- On an undamaged strip no call of those three fails, each voice sounds each note for its ticks, and the box is finished just at the tune's length.
+- However the playing of a whole tune is cut up, each voice strikes every note exactly once, at its time.
+- In a tune of length L, the crab sounds at time t the note that the lead sounds at L − 1 − t.
+- Any box's bookmark reads back from bytes and from JSON, and gives the very same box. `MusicBox.at` fails with `:other_bit_count` exactly when the bit counts differ.
+- With any strip and any bookmark, a box stays on the strip, and its calls finish and allocate nothing.
+
+What's said of `play` is proved with an `on_strike` that does nothing. Your own can't reach the box, but may of course panic, hang or allocate.
+
 **Panics**
 - None of the calls named above panics, and building a code, packing and `next` always finish. Two mistakes of a caller's are checked at run time instead, and do panic: giving `at` a position beyond the strip, and giving `Code.for_tune` 2^47 notes or more.
 - A number that doesn't fit a parameter's type, such as a negative `bit_count`, panics in your own code before the call. So check a count or a position from outside with `Size.of`.
@@ -105,10 +118,12 @@ These hold for every input, short of running out of memory. src/proved.stet has 
 The proofs rely on what Stet's own libraries claim, including that a loop on several cores gives a plain loop's result.
 
 ## What's only tested
-- **Speed.** test/ten_million.stet fails if a tune of ten million notes takes over ten seconds. It also checks the answers that real threads give. Nothing checks the times and the memory in the tables above, so run the benchmark after a change to a hot loop.
+- **Speed.** test/ten_million.stet fails if a tune of ten million notes takes over ten seconds. It also checks the answers that real threads give. test/long_box.stet has the same limit for playing such a tune in a box, and then winding and bookmarking it 100,000 times. Nothing checks the times and the memory in the tables above, so run the benchmark after a change to a hot loop.
+- **That a box on a damaged strip never counts as finished,** and that the voice which its `Damage` names is stuck at bad bits, and not at the far end. tests/plain_box.tests compares the box with a plain one, on generated strips and on every strip of up to nine bits in one small code.
+- **Which altered bookmarks are refused** as `:no_such_place`.
 - **How short the words are.** The proofs would accept a builder that gave every note a word of the same size. That a code is close to Huffman's, and never worse than words of one size, is tested in tests/build.tests. src/choose.tests compares the builder with a plain version.
 - **Which word each note gets,** including how ties are broken, that the order of the counts makes no difference, and that `for_tune` and `from_counts` agree.
-- **How notes, words and failures are shown as text,** and that a code's `words` read back after you save them.
+- **How notes, words, strikes and failures are shown as text,** and that a code's `words` read back after you save them.
 - **That a program which says `must not panic` can make every call.** slow/strict_user.sh checks that, and the gate doesn't run it. Such a program takes about two minutes to prove the first time.
 
 The tests also compare both heads and the packer with a plain version that works on text (tests/plain.tests), using generated codes, damaged strips and tables of every width. That guards against a mistake in what the claims themselves mean by a strip's bits.
