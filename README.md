@@ -45,7 +45,7 @@ The heads give notes, and a `MusicBox` plays them in time. Its lead voice plays 
 | `box.wind(time)` | Moves silently to an earlier or a later time, or to the end if that's sooner. A note that it lands inside isn't struck. |
 | `box.sounding()` | Returns a `lead` and a `crab`, each with its present `note` and its `ticks_passed`, which is 0 if it's about to be struck. Returns none if the box is finished. |
 | `box.bookmark()` | Returns a `Bookmark`, a plain value of six numbers that `is Bytes` and `is Json`. A program that owns its strip can keep just this between frames. |
-| `MusicBox.at(code, strip, bookmark)` | A box that acts just like the one that gave the bookmark. Fails with a `WrongBookmark`: `:other_bit_count` if it's from a strip with another bit count, or `:no_such_place` if no box could be there. |
+| `MusicBox.at(code, strip, bookmark)` | A box that acts just like the one that gave the bookmark. Fails with a `WrongBookmark`: `:other_bit_count` if it's from a strip with another bit count, or `:no_such_place` if it plainly doesn't fit this strip. |
 
 **Damage.** A box can go as far as the first time at which either voice's next note forms no codeword. There `sounding` fails with `Damage { voice, time, position }`, which names the lead if both voices are stuck, and the bit at which that voice's head would fail. Playing or winding any further fails in the same way, after every earlier strike, and leaves the box at that time. It can still be wound back and bookmarked.
 

@@ -1,7 +1,7 @@
 // Bookmarks that are kept, saved, altered, or used with the wrong strip.
 
 import bytes { Bytes }
-import crabcanon { Bookmark, Code, Damage, MusicBox, Strip }
+import crabcanon { Bookmark, Code, Damage, MusicBox, Strip, WrongBookmark }
 import json { Json }
 import ./music_box { all_strikes, c4, damaged_bits, g4, played, small_code, sounds, tune }
 import ./plain { strip_of }
@@ -81,6 +81,12 @@ test "a bookmark that's off the strip, beyond its note or impossibly late is ref
     forged(6, Int.max_value(), (1, 0), (6, 2)),
   )
   expect MusicBox.at(small_code(), strip_of("011101"), bookmark) fails :no_such_place
+}
+
+test "a refusal says why" {
+  expect "{WrongBookmark.other_bit_count}"
+    == "the bookmark is from a strip with another number of bits"
+  expect "{WrongBookmark.no_such_place}" == "the bookmark's place isn't on this strip"
 }
 
 test "a box that can't wind back from a wrong bookmark starts again" {
