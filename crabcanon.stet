@@ -20,6 +20,7 @@ pub type WordSize = codeword.WordSize
 
 pub type Code = code.Code
 pub type Clash = code.Clash
+pub type NoRoom = code.NoRoom
 pub type UnknownNote = pack.UnknownNote
 
 pub type Strip = strip.Strip

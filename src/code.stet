@@ -135,6 +135,41 @@ fn Code.with_width(take words: Map<Note, Codeword>, width: WordSize) -> Code fai
   Code { words, lookup }
 }
 
+// The code has no word left to give this note.
+pub data NoRoom { note: Note }
+
+pub NoRoom is Shown {
+  fn text(self) -> Text { "the code has no room for {@note}" }
+}
+
+// Returns a code with the same words in the same order, and then one for this note, unless it has
+// one already. Strips that were packed in this code play the same in that one.
+pub fn Code.with_note(self, note: Note) -> Code fails NoRoom {
+  if @words.has(note) { return self }
+
+  var words = @words
+  words[note] = word_for_rarest(@words) else fail NoRoom { note }
+
+  // The width was chosen from counts that the code doesn't keep, and still suits the old strips.
+  lookup = Lookup(words, @lookup.width)
+  Code { words, lookup }
+}
+
+// Returns the shortest free word, and of those the lowest. It passes over any that are shorter than
+// an old word, since no note may have a longer word than a rarer note has.
+fn word_for_rarest(words: Map<Note, Codeword>) -> Codeword? {
+  proved require is_two_way(words)
+
+  var longest: WordSize = 1
+  for _, word in words { longest = max(longest, word.size) }
+
+  for size in longest..=max_word_size {
+    if Lookup(words, size).lowest_free_word() is some(word) { return word }
+  }
+
+  none
+}
+
 // Writes the tune's codewords one after another, with nothing between them or around them.
 pub fn Code.pack(self, tune: [Note]) -> Strip fails UnknownNote {
   claim succeeds == has_words_for(@words, tune)

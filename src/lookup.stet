@@ -192,6 +192,12 @@ inline fn fill_slots(edit slots: [Slot], word: Codeword, width: WordSize) {
   }
 }
 
+// Returns the lowest word of `width` bits that no word in the tables begins or ends.
+internal fn Lookup.lowest_free_word(self) -> Codeword? {
+  index = try @slots.find_where(slot => slot.first == unknown and slot.last == unknown)
+  Codeword { bits: u32(index), size: @width }
+}
+
 // How many notes are expected to be played, by the size of their words.
 pub type Plays = [F64; max_word_size + 1]
 
