@@ -6,7 +6,7 @@ import crabcanon {
 }
 import json
 import ./music_box { c4, e4, g4, played, small_code }
-import ./plain { note, strip_of, words_of }
+import ./plain { SampleWord, note, strip_of, two_way_words, words_of }
 
 const a4 = Note.tone(69, 1)
 
@@ -92,4 +92,61 @@ test "damaged bits that spell the new word play as the new note" {
   strip = strip_of("0111001")
   expect ForwardHead(small, strip).list() fails NoCodeword { position: 3 }
   expect ForwardHead(small.with_note(a4), strip).list() == [c4, e4, a4]
+}
+
+// The code has every word of 11 bits but two: the free one, and the zeros, of which it has 12. A
+// longer word would have to begin and end with those two, and they don't overlap enough for that.
+test "a code whose only free word is shorter than an old one has no room" {
+  free = "11000000001"
+  words = List.filled_by(1 << 11, bits => bits.to_radix(2, if bits == 0 { 12 } else { 11 }))
+  expect Code.from_words(words_of(words)).words.size == 1 << 11
+
+  code = Code.from_words(words_of(words.filter(word => word != free)))
+  expect code.with_note(Note.rest(255)) fails NoRoom { .. }
+}
+
+// Words this short often fill a code, and the plain search can go well past them.
+type ShortWord = List<Bool> where 1 <= it.size <= 5
+
+const searched_bits = 11
+
+test "added words are those that a plain search finds" (samples: List<ShortWord>) {
+  var code = Code.from_words(words_of(two_way_words(samples.map(sample => SampleWord(sample)))))
+  for ticks in 1..=3 {
+    words = listed(code)
+    expected = plain.added_word(words, searched_bits)
+    code = code.with_note(Note.rest(u8(ticks))) catch _ {
+      expect expected is none
+      return
+    }
+
+    added = "{code.words[Note.rest(u8(ticks))]}"
+    expect listed(code) == words + [added] and plain.is_two_way(listed(code))
+    expect if added.size <= searched_bits { expected == added } else { expected is none }
+  }
+}
+
+test "an old strip and its bookmarks play the same in the new code" (
+  samples: List<SampleWord>,
+  picks: List<u8>,
+  time: u8,
+) {
+  words = two_way_words(samples)
+  if words.is_empty() { return }
+
+  tune = picks.map(pick => note(Int(pick) % words.size))
+  old_code = Code.from_words(words_of(words))
+  strip = old_code.pack(tune)
+  code = old_code.with_note(Note.rest(255)) catch _ { return }
+  expect ForwardHead(code, strip).list() == tune
+  expect BackwardHead(code, strip).list() == tune.reversed()
+
+  var old_box = MusicBox(old_code, strip)
+  old_box.wind(Int(time) % (tune.size + 1))
+  var box = MusicBox.at(code, strip, old_box.bookmark())
+  expect played(edit box, tune.size) == played(edit old_box, tune.size) and box.is_finished()
+
+  box.wind(0)
+  old_box.wind(0)
+  expect played(edit box, tune.size) == played(edit old_box, tune.size)
 }

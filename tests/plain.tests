@@ -96,3 +96,16 @@ pub fn huffman_size(counts: [Size]) -> i128 {
 
   bits
 }
+
+// The word for an added note, if there's one of up to `most_bits`: the shortest and then the lowest
+// that's free, and that leaves no old note with a longer word than this rarest one has.
+pub fn added_word(words: [Text], most_bits: Int) -> Text? {
+  for size in 1..=most_bits {
+    for bits in 0..1 << size {
+      word = bits.to_radix(2, size)
+      if words.all(other => other.size <= size) and is_two_way([word] + words) { return word }
+    }
+  }
+
+  none
+}
