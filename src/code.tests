@@ -42,3 +42,11 @@ test "the quick check agrees with a plain comparison" (samples: List<ShortWord>,
     expect is_clearly_two_way(words_of(some_words)) == plain.is_two_way(some_words)
   }
 }
+
+// The width decides how fast old strips play.
+test "adding a note keeps the tables' width, even if its word is too long for them" {
+  width = u8(each(1, 3, 4, 16))
+  code = Code.with_width(words_of(["0", "11", "101"]), width).with_note(plain.note(3))
+  expect code.lookup.width == width
+  expect_plain_answers(code, ["0", "11", "101", "1001"], "0111001101".repeat(30))
+}
