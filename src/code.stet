@@ -3,7 +3,7 @@
 import ./choose { choose_words }
 import ./codeword { Codeword, WordSize, begins_or_ends, is_two_way, max_word_size }
 import ./count { Tally, max_tune_size, rank_notes }
-import ./lookup { Lookup, Plays, best_width }
+import ./lookup { Lookup, Plays, best_width, is_clear_of }
 import ./note { Note, note_orders }
 import ./pack { UnknownNote, has_words_for, is_first_unknown, is_packed }
 import ./strip { Strip }
@@ -142,9 +142,41 @@ pub NoRoom is Shown {
   fn text(self) -> Text { "the code has no room for {@note}" }
 }
 
+// Whether a note that's rarer than all the others could have this word.
+spec fn suits_rarest(word: Codeword, words: Map<Note, Codeword>) -> Bool {
+  is_clear_of(word, words) and every _, other in words { other.size <= word.size }
+}
+
+// Whether it's the shortest such word, and of those the lowest.
+spec fn is_best_for_rarest(word: Codeword, words: Map<Note, Codeword>) -> Bool {
+  suits_rarest(word, words) and every other: Codeword {
+    if suits_rarest(other, words) {
+      word.size < other.size or (word.size == other.size and word.bits <= other.bits)
+    }
+  }
+}
+
 // Returns a code with the same words in the same order, and then one for this note, unless it has
 // one already. Strips that were packed in this code play the same in that one.
 pub fn Code.with_note(self, note: Note) -> Code fails NoRoom {
+  claim if @words.has(note) { succeeds and identical(result.words, @words) }
+  claim if succeeds and not @words.has(note) {
+    result.words.keys() == @words.keys() + [note]
+      and result.words.get(note) is some(word)
+      and is_best_for_rarest(word, @words)
+  }
+
+  claim if succeeds {
+    every other, word in @words { result.words.get(other) == word }
+  }
+
+  claim if fails error {
+    error.note == note and every word: Codeword { not suits_rarest(word, @words) }
+  }
+
+  claim never panics
+  claim terminates
+
   if @words.has(note) { return self }
 
   var words = @words
@@ -159,11 +191,23 @@ pub fn Code.with_note(self, note: Note) -> Code fails NoRoom {
 // an old word, since no note may have a longer word than a rarer note has.
 fn word_for_rarest(words: Map<Note, Codeword>) -> Codeword? {
   proved require is_two_way(words)
+  claim if result is some(word) {
+    is_best_for_rarest(word, words)
+  } else {
+    every word: Codeword { not suits_rarest(word, words) }
+  }
 
   var longest: WordSize = 1
-  for _, word in words { longest = max(longest, word.size) }
+  for _, word in words {
+    invariant every done, its_word in words { _rest.has(done) or its_word.size <= longest }
+    invariant longest == 1 or any _, its_word in words { its_word.size == longest }
+
+    longest = max(longest, word.size)
+  }
 
   for size in longest..=max_word_size {
+    invariant every word: Codeword { word.size >= size or not suits_rarest(word, words) }
+
     if Lookup(words, size).lowest_free_word() is some(word) { return word }
   }
 

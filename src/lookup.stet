@@ -9,7 +9,7 @@
 
 part proofs/lookup
 
-import ./codeword { Codeword, WordSize, is_two_way, max_word_size }
+import ./codeword { Codeword, WordSize, begins_or_ends, is_two_way, max_word_size }
 import ./note { Note }
 import ./strip { window_size }
 
@@ -95,7 +95,7 @@ inline fn fits(size: SizeInTable, width: WordSize) -> Bool { size <= width or si
 // If one word began or ended another, it would take the other's slots.
 internal fn Lookup.new(words: Map<Note, Codeword>, width: WordSize) -> Lookup {
   proved require is_two_way(words)
-  claim identical(result.words, words)
+  claim identical(result.words, words) and result.width == width
 
   var slots = List.filled(1 << width, Slot { first: unknown, last: unknown })
   var found = List.filled(1 << width, Found { note: Note.rest(1), size: 1 })
@@ -192,8 +192,26 @@ inline fn fill_slots(edit slots: [Slot], word: Codeword, width: WordSize) {
   }
 }
 
+// Whether none of the words begins or ends this one.
+internal spec fn is_clear_of(word: Codeword, words: Map<Note, Codeword>) -> Bool {
+  every _, part in words { not begins_or_ends(part, word) }
+}
+
 // Returns the lowest word of `width` bits that no word in the tables begins or ends.
 internal fn Lookup.lowest_free_word(self) -> Codeword? {
+  claim if result is some(word) { word.size == @width and is_clear_of(word, @words) }
+  claim every other: Codeword {
+    if other.size == @width and is_clear_of(other, @words) {
+      result is some(word) and word.bits <= other.bits
+    }
+  }
+
+  prove every word: Codeword {
+    if word.size == @width and is_clear_of(word, @words) {
+      @slots[word.bits].first == unknown and @slots[word.bits].last == unknown
+    }
+  }
+
   index = try @slots.find_where(slot => slot.first == unknown and slot.last == unknown)
   Codeword { bits: u32(index), size: @width }
 }
