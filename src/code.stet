@@ -179,7 +179,7 @@ pub fn Code.with_note(self, note: Note) -> Code fails NoRoom {
 
   if @words.has(note) { return self }
 
-  var words = @words
+  var words = copy @words
   words[note] = word_for_rarest(@words) else fail NoRoom { note }
 
   // The width was chosen from counts that the code doesn't keep, and still suits the old strips.

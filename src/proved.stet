@@ -283,3 +283,44 @@ spec fn first_onsets(tune: [Note], direction: Direction, count: Int) -> [Onset] 
   if count == 0 { return [] }
   first_onsets(tune, direction, count - 1) + [nth_onset(tune, direction, count - 1)]
 }
+
+// Whether the larger code has all of the code's words, for the same notes.
+spec fn keeps_words(larger: Code, code: Code) -> Bool {
+  every note, word in code.words { larger.words.get(note) == word }
+}
+
+// However many notes are added, no old note's word changes.
+pub fn with_notes(code: Code, notes: [Note]) -> Code {
+  claim if succeeds { keeps_words(result, code) }
+
+  var larger = code
+  for note in notes {
+    invariant keeps_words(larger, code)
+
+    larger = larger.with_note(note)
+  }
+
+  larger
+}
+
+// Both heads of such a code play the same tune from an old strip.
+pub fn plays_old_strip(code: Code, strip: Strip, tune: [Note], larger: Code) -> Bool {
+  claim if holds(code, strip, tune) and keeps_words(larger, code) { succeeds and result }
+
+  proof still_holds(code, larger, strip, tune)
+  plays_the_rest(ForwardHead(larger, strip), tune, 0)
+    and plays_the_start_in_reverse(BackwardHead(larger, strip), tune, tune.size)
+}
+
+// An old box's bookmark gives a box of the larger code at the same time in the same tune, so the
+// rules above say what that one sounds and strikes.
+pub fn box_from_old_bookmark(box: MusicBox, tune: [Note], larger: Code) -> MusicBox {
+  claim if plays(box, tune) and keeps_words(larger, box.code) {
+    succeeds and plays(result, tune) and result.time == box.time
+  }
+
+  proof still_holds(box.code, larger, box.strip, tune)
+  proof same_spots(box.code, larger, box.strip, :forward, box.time)
+  proof same_spots(box.code, larger, box.strip, :backward, box.time)
+  MusicBox.at(larger, box.strip, box.bookmark())
+}

@@ -189,3 +189,27 @@ proof fn strikes_in_time(code: Code, strip: Strip, tune: [Note], direction: Dire
     )
   }
 }
+
+proof fn same_spelling(code: Code, larger: Code, tune: [Note]) {
+  claim if keeps_words(larger, code) and has_words_for(code.words, tune) {
+    spelled(larger.words, tune) == spelled(code.words, tune)
+  }
+
+  if tune.size > 0 { same_spelling(code, larger, tune[..tune.size - 1]) }
+}
+
+proof fn still_holds(code: Code, larger: Code, strip: Strip, tune: [Note]) {
+  claim if keeps_words(larger, code) and holds(code, strip, tune) { holds(larger, strip, tune) }
+
+  same_spelling(code, larger, tune)
+}
+
+// As far as a voice could get with the old words, the new ones make no difference to where it is.
+proof fn same_spots(code: Code, larger: Code, strip: Strip, direction: Direction, time: Int) {
+  claim if keeps_words(larger, code) and reaches(code, strip, direction, time) {
+    spot_at(larger, strip, direction, time) == spot_at(code, strip, direction, time)
+      and reaches(larger, strip, direction, time)
+  }
+
+  if time > 0 { same_spots(code, larger, strip, direction, time - 1) }
+}
