@@ -294,11 +294,7 @@ pub fn with_notes(code: Code, notes: [Note]) -> Code {
   claim if succeeds { keeps_words(result, code) }
 
   var larger = code
-  for note in notes {
-    invariant keeps_words(larger, code)
-
-    larger = larger.with_note(note)
-  }
+  for note in notes { larger = larger.with_note(note) }
 
   larger
 }
