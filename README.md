@@ -28,11 +28,21 @@ demo/main.stet prints what a box sounds at each tick as a piano roll. Build and 
 | `Code.for_tune(notes)` | Builds a code for the notes in a tune. |
 | `Code.from_counts(map)` | Builds a code from how often each note occurs. Any counts will do, and a note whose count is 0 gets a word too. |
 | `Code.from_words(map)` | Makes a code from your own words, such as `Codeword.parse("101")`. Fails with `Clash` if one begins or ends another. |
+| `code.with_note(note)` | Returns a new code that has a word for this note too, and still plays the old strips. Fails with `NoRoom`, which names the note, if there's no word to give it. |
 | `code.pack(notes)` | Returns a `Strip`. Fails with `UnknownNote` if the code has no word for a note. |
 | `Strip.from_bytes(bytes, bit_count)` | Makes a strip from saved bytes. Fails with `WrongSize` unless there are just enough bytes. |
 | `ForwardHead(code, strip)`, `BackwardHead(code, strip)` | A head at either end. It borrows the code and the strip, keeps only its `position` in bits and a window on the next few, and works in a `for` loop. |
 | `head.next()` | Returns a note, or none at the far end. Fails with `NoCodeword` if the bits form no word, or the strip runs out inside one. |
 | `ForwardHead.at(code, strip, position)`, and the same for `BackwardHead` | Carries on from a position that either head had. A position beyond the strip panics, and one inside a word can play notes that weren't written. |
+
+## Adding a note
+Building another code changes the words, so every old strip would have to be packed again. `code.with_note(note)` leaves `code` as it was, and returns one that lists the same words in the same order, and then the added note's. If the note already has a word, the words are just the same. It works on any code, whether it was built, loaded or already added to.
+
+The added note is the code's rarest, so its word is never shorter than an old one. Among the free words that are long enough, it gets the shortest, and of those the lowest. After 0, 11 and 101, that's 1001. After 0, 11, 1001 and 10001, it's 10101, although 101 is free.
+
+**Many codes are full.** They have no such word of 20 bits or fewer, and so the call fails. The code 00, 01, 10, 11 is one. If you may need a note later, give it a word from the start, by a count of 0 in `Code.from_counts`.
+
+Old strips play the same notes in the new code, and their bookmarks still work. But damaged bits that happen to spell the new word now play as the new note.
 
 ## The music box
 The heads give notes, and a `MusicBox` plays them in time. Its lead voice plays the notes in order and its crab voice in reverse, both from time 0, and each note for its ticks. A time or a count of ticks is a `Time`, which is any Int from 0 up.
@@ -82,6 +92,8 @@ A long tune is counted and packed on all cores, and gets the same code and strip
 
 A code's lookup tables are as large as its counts make worthwhile. So give `Code.from_counts` a long tune's real counts, and not percentages. With small counts it can play about six times slower, and ten million of such a code's rarest notes take over two seconds with the heads, and under four in a box.
 
+Adding a note takes under 20 ms for the largest and the fullest codes in test/add_note.stet. The new code's tables are as large as the old one's, so old strips play as fast as they did. An added word that's too long for them plays at the speed of those rarest notes.
+
 ## What's proved
 These hold for every input, short of running out of memory. src/proved.stet has the rules that take several calls, and is the place to start reading.
 
@@ -98,6 +110,11 @@ These hold for every input, short of running out of memory. src/proved.stet has 
 - A code from `Code.for_tune` or `Code.from_counts` has words for just the notes that it was given, and no note's word is longer than a rarer note's.
 - `Codeword.parse` accepts exactly the texts of 1 to 20 binary digits, and returns the word that they spell. `Strip.from_bytes` accepts exactly the right number of bytes.
 
+**Adding a note**
+- `code.with_note` keeps every old word, in its order, and adds just the new note's after them, or nothing if the note has a word already.
+- The added word is the shortest, and then the lowest, of the free words that are no shorter than any old one. The call fails exactly when the note is new and there's no such word, and then names the note.
+- However many notes are added, both heads play the same tune from a strip that was packed in the old code. So does a box. A bookmark that an old box took on that strip is accepted, and gives a box at the same time in the same tune, unless the old box came from a wrong bookmark.
+
 **The music box**
 
 The first five are about any box that didn't come from a wrong bookmark. src/timeline.stet says what they mean by a voice's note at a time.
@@ -112,13 +129,13 @@ The first five are about any box that didn't come from a wrong bookmark. src/tim
 What's said of `play` is proved with an `on_strike` that does nothing. Your own can't reach the box, but may of course panic, hang or allocate.
 
 **Panics**
-- None of the calls named above panics, and building a code, packing and `next` always finish. Two mistakes of a caller's are checked at run time instead, and do panic: giving `at` a position beyond the strip, and giving `Code.for_tune` 2^47 notes or more.
+- None of the calls named above panics, and building a code, adding a note, packing and `next` always finish. Two mistakes of a caller's are checked at run time instead, and do panic: giving `at` a position beyond the strip, and giving `Code.for_tune` 2^47 notes or more.
 - A number that doesn't fit a parameter's type, such as a negative `bit_count`, panics in your own code before the call. So check a count or a position from outside with `Size.of`.
 
 The proofs rely on what Stet's own libraries claim, including that a loop on several cores gives a plain loop's result.
 
 ## What's only tested
-- **Speed.** test/ten_million.stet fails if a tune of ten million notes takes over ten seconds. It also checks the answers that real threads give. test/long_box.stet has the same limit for playing such a tune in a box, and then winding and bookmarking it 100,000 times. Nothing checks the times and the memory in the tables above, so run the benchmark after a change to a hot loop.
+- **Speed.** test/ten_million.stet fails if a tune of ten million notes takes over ten seconds. It also checks the answers that real threads give. test/long_box.stet has the same limit for playing such a tune in a box, and then winding and bookmarking it 100,000 times. test/add_note.stet fails if adding a note takes a second, and src/code.tests checks that it keeps the size of the tables. Nothing checks the times and the memory in the tables above, so run the benchmark after a change to a hot loop.
 - **That a box on a damaged strip never counts as finished,** and that the voice which its `Damage` names is stuck at bad bits, and not at the far end. tests/plain_box.tests compares the box with a plain one, on generated strips and on every strip of up to nine bits in one small code.
 - **Which altered bookmarks are refused** as `:no_such_place`.
 - **How short the words are.** The proofs would accept a builder that gave every note a word of the same size. That a code is close to Huffman's, and never worse than words of one size, is tested in tests/build.tests. src/choose.tests compares the builder with a plain version.

@@ -71,6 +71,7 @@ fn main() {
     Console.print(json.encode(code.words))
     play(code, code.pack(tune), number)
     play(code, saved, number)
+    for note in tune { play(code.with_note(note), saved, number) }
   }
 }
 END
