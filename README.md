@@ -112,24 +112,25 @@ These hold for every input, short of running out of memory. src/proved.stet has 
 
 **Adding a note**
 - `code.with_note` keeps every old word, in its order, and adds just the new note's after them, or nothing if the note has a word already.
-- The added word is the shortest, and then the lowest, of the free words that are no shorter than any old one. The call fails exactly when the note is new and there's no such word, and then names the note.
-- However many notes are added, both heads play the same tune from a strip that was packed in the old code. So does a box. A bookmark that an old box took on that strip is accepted, and gives a box at the same time in the same tune, unless the old box came from a wrong bookmark.
+- The added word is at least as long as every old word, and no old word begins or ends it. It's the shortest such word, and of those the lowest. The call fails exactly when the note is new and there's no such word, and then names the note.
+- However many notes are added, both heads play the same tune from a strip that was packed in the old code. So does a box. That strip's old bookmarks still give a box at the same time in the same tune, unless they were wrong already.
 
 **The music box**
 
-The first five are about any box that didn't come from a wrong bookmark. src/timeline.stet says what they mean by a voice's note at a time.
+The first six rules are about any box that didn't come from a wrong bookmark. src/timeline.stet says what they mean by a voice's note at a time.
 - Two boxes with the same code, strip and time are the same in every way, however they were played, wound or bookmarked. So they sound and strike the same.
-- On any strip, `play` gives just the strikes from the old time up to the new one, each once and in order. `play` and `wind` stop at the time that was asked for, or else at the first time at which a voice has no note. Then they fail unless the box is finished, and the `Damage` has that time, the first such voice and its position. So does that of `sounding`.
-- On an undamaged strip no call of those three fails, each voice sounds each note for its ticks, and the box is finished just at the tune's length.
+- On any strip, `play` gives just the strikes from the old time up to the new one, each once and in order.
+- `play` and `wind` go to the time that was asked for, or stop early at the first time at which a voice has no note. They fail exactly when they stop early and the box isn't finished. A `Damage` from them or from `sounding` gives that time, that voice and its position, and names the lead if neither voice has a note.
+- On an undamaged strip, `play`, `wind` and `sounding` never fail. Each voice sounds each note for its ticks, and the box is finished just at the tune's length.
 - However the playing of a whole tune is cut up, each voice strikes every note exactly once, at its time.
 - In a tune of length L, the crab sounds at time t the note that the lead sounds at L − 1 − t.
 - Any box's bookmark reads back from bytes and from JSON, and gives the very same box. `MusicBox.at` fails with `:other_bit_count` exactly when the bit counts differ.
 - With any strip and any bookmark, a box stays on the strip, and its calls finish and allocate nothing.
 
-What's said of `play` is proved with an `on_strike` that does nothing. Your own can't reach the box, but may of course panic, hang or allocate.
+The proofs cover which strikes `play` makes. Handing them to your `on_strike` is only tested, since the proofs use one that does nothing. Your own can't reach the box, but may panic, hang or allocate.
 
 **Panics**
-- None of the calls named above panics, and building a code, adding a note, packing and `next` always finish. Two mistakes of a caller's are checked at run time instead, and do panic: giving `at` a position beyond the strip, and giving `Code.for_tune` 2^47 notes or more.
+- None of the calls named above panics, and building a code, adding a note, packing and `next` always finish. Two mistakes of a caller's are checked at run time instead, and do panic: giving a head's `at` a position beyond the strip, and giving `Code.for_tune` 2^47 notes or more.
 - A number that doesn't fit a parameter's type, such as a negative `bit_count`, panics in your own code before the call. So check a count or a position from outside with `Size.of`.
 
 The proofs rely on what Stet's own libraries claim, including that a loop on several cores gives a plain loop's result.
@@ -137,6 +138,7 @@ The proofs rely on what Stet's own libraries claim, including that a loop on sev
 ## What's only tested
 - **Speed.** test/ten_million.stet fails if a tune of ten million notes takes over ten seconds. It also checks the answers that real threads give. test/long_box.stet has the same limit for playing such a tune in a box, and then winding and bookmarking it 100,000 times. test/add_note.stet fails if adding a note takes a second, and src/code.tests checks that it keeps the size of the tables. Nothing checks the times and the memory in the tables above, so run the benchmark after a change to a hot loop.
 - **That a box on a damaged strip never counts as finished,** and that the voice which its `Damage` names is stuck at bad bits, and not at the far end. tests/plain_box.tests compares the box with a plain one, on generated strips and on every strip of up to nine bits in one small code.
+- **That each strike reaches your `on_strike`,** in tests/music_box.tests and tests/plain_box.tests.
 - **Which altered bookmarks are refused** as `:no_such_place`.
 - **How short the words are.** The proofs would accept a builder that gave every note a word of the same size. That a code is close to Huffman's, and never worse than words of one size, is tested in tests/build.tests. src/choose.tests compares the builder with a plain version.
 - **Which word each note gets,** including how ties are broken, that the order of the counts makes no difference, and that `for_tune` and `from_counts` agree.
