@@ -23,3 +23,25 @@ None of these is counted as a bug, but each could hurt a user, and I saw each ha
 
 ### What's called proved
 README.md said that what `play` gives is proved. The claims stop at the calls of `give`, one step before the user's `on_strike`. In a scratch copy, a `give` that dropped all of the crab's strikes passed `stet prove`, and failed tests/music_box.tests. So that step is only tested. I found nothing else there that could mislead a user.
+
+## 2027-01-07, at c4e7980
+**No bug found.** I looked where the review above didn't, and didn't check again what README.md calls proved.
+
+### What I tried
+I used callers that added the package with `stet add`, and didn't commit them.
+- **A strip of more than 2^32 bits,** with 300 million notes. Both heads played it exactly. A box wound to near its end, carried on from a bookmark in JSON, and wound back to 0.
+- **Several callers at once:** 24 long tunes in a parallel loop and in tasks, on four cores and on one. Packing also worked in a canceled task, and after each of 29 tasks that a time limit had stopped while they counted or packed.
+- **Notes that are given a count of 0,** as the README advises, up to every note there is. In a search of 26,000 sets of counts, the worst code was 1.21 bits a note over Huffman's. Ten million notes, nearly all with a count of 0, took at most 1.7 s with the heads and 1.9 s in a box, in built and in reloaded codes.
+- **Adding a note to 3,100 built codes,** against a plain search by the ticket's rule. See gap 8.
+- **A saved tune and bookmark,** as bytes and as JSON, cut at every length, written twice over, and with each byte changed to every value. Every cut or doubled one was refused. No change caused a panic, or gave a note that can't exist.
+- **Damage met through a head's `list`, `count`, `last`, `get`, `all` and `has`.** Each reported it. No two notes are shown as the same text.
+- **Other ways to use the package:** a code as a `const`, a user's `stet release`, `stet publish`, and a web page. The page builds and passes a test, but I had no browser to run it in.
+
+### Gaps, for the owner to decide
+None of these is counted as a bug. They're numbered on from the five above, which are still open.
+
+6. **Calling `with_note` for every note of a long tune is slow,** even if the code has nearly all of them. The loop is `for note in tune { code = code.with_note(note) }`. On a melody of ten million notes, it took 18 s to bring a code from 157 words to 170. With `if not code.words.has(note)` before the call, it took 76 ms. In codes that already had all 32,895 notes, a million calls took 97 s and 207 s. Each call is far inside the ticket's second, but the README says that a known note is accepted, and not that it costs time. Should it warn of that, or should there be a call that adds a whole tune's notes?
+7. **Two strips with the same bits can differ by `==`.** `Strip.from_bytes([0x40], 3)` isn't equal to `Strip.from_bytes([0x41], 3)`, although the README says that the rest of the last byte is ignored when it's read. That matters only to someone who compares or checksums strips that another program wrote. Should `from_bytes` clear those bits?
+8. **The open question in NOTES.md decides the added word for many built codes.** The word was longer than the ticket's for 1,346 of 1,900 uneven sets of counts, but for only 5 of 1,200 wandering melodies. None of them was refused where the ticket would give a word. A later change of the rule would give the same added note another word, so it's best settled before makers rely on it.
+
+`stet publish` passes, but warns that src/pack.tests and src/code.tests won't run for users, and that a program which trusts the package has to prove again the claims that it relies on.
