@@ -3,7 +3,7 @@
 import bytes { Bytes }
 import crabcanon { Bookmark, Code, Damage, MusicBox, Strip, WrongBookmark }
 import json { Json }
-import ./music_box { all_strikes, c4, damaged_bits, g4, played, small_code, sounds, tune }
+import ./music_box { all_strikes, c4, damaged_bits, e4, g4, played, small_code, sounds, tune }
 import ./plain { strip_of }
 
 fn bookmark_at(code: Code, strip: Strip, time: Size) -> Bookmark {
@@ -95,6 +95,31 @@ test "a box that can't wind back from a wrong bookmark starts again" {
   var box = MusicBox.at(code, strip, forged(6, 200, (1, 0), (6, 2)))
   box.wind(4)
   expect box.bookmark() == bookmark_at(code, strip, 4)
+}
+
+test "winding to 0 starts again, after a bookmark from another tune of the same size" {
+  code = small_code()
+  strip = code.pack(List.filled(6, c4))
+  var box = MusicBox.at(code, strip, bookmark_at(code, code.pack([c4, e4, g4]), 3))
+  box.wind(0)
+  expect box.sounding() == sounds((c4, 0), (c4, 0))
+
+  expected = [0, 2, 4, 6, 8, 10].flat_map(time => ["{time} lead C4:2", "{time} crab C4:2"])
+  expect played(edit box, 100) == expected
+  expect box.is_finished() and box.time == 12
+}
+
+test "winding to 0 starts again, after a bookmark whose time was changed, even to 0" {
+  code = small_code()
+  strip = code.pack([c4, e4, g4])
+  expect forged(6, 3, (3, 0), (3, 0)) == bookmark_at(code, strip, 3)
+
+  var box = MusicBox.at(code, strip, forged(6, each(2, 0), (3, 0), (3, 0)))
+  box.wind(0)
+  expect box.bookmark() == MusicBox(code, strip).bookmark()
+  expect played(edit box, 100)
+    == ["0 lead C4:2", "0 crab G4:3", "2 lead E4:1", "3 lead G4:3", "3 crab E4:1", "4 crab C4:2"]
+  expect box.is_finished() and box.time == 6
 }
 
 // Playing a tick at a time has to come to an end, since callers will loop on it.
