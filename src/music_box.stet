@@ -230,7 +230,7 @@ pub fn MusicBox.play(edit self, ticks: Time, on_strike: fn(Strike)) fails Damage
 // box is at the time of the damage.
 pub fn MusicBox.wind(edit self, time: Time) fails Damage {
   spec was_in_time = (old self).is_in_time()
-  claim if was_in_time { @has_gone_to(time) }
+  claim if was_in_time or time == 0 { @has_gone_to(time) }
   claim fails == (@time < time and not @is_finished())
   claim if was_in_time and fails damage { @is_stopped_by(damage) }
   claim identical(@code, old @code) and identical(@strip, old @strip)

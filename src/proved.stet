@@ -144,6 +144,13 @@ pub fn box_from_bookmark(box: MusicBox) -> MusicBox {
   MusicBox.at(box.code, box.strip, box.bookmark())
 }
 
+// Any box that's wound to 0 is the very same as a new one, whatever bookmark it came from.
+pub fn wind_to_start(edit box: MusicBox) {
+  claim succeeds and identical(box, MusicBox(old box.code, old box.strip))
+
+  box.wind(0)
+}
+
 pub proof fn bookmark_reads_back(bookmark: Bookmark) {
   claim bytes.try_decode<Bookmark>(bytes.encode(bookmark)) == bookmark
   claim json.try_decode<Bookmark>(json.encode(bookmark)) == bookmark
