@@ -52,7 +52,7 @@ The heads give notes, and a `MusicBox` plays them in time. Its lead voice plays 
 | `MusicBox(code, strip)` | A box at time 0. It borrows the code and the strip, and reads only each voice's first note. |
 | `box.time`, `box.is_finished()` | A box is finished at the tune's length, which is the sum of its notes' ticks. |
 | `box.play(ticks, on_strike)` | Moves on by that many ticks, or to the end if that's sooner. Calls `on_strike` with a `Strike { time, voice, note }` for each note or rest that starts at the present time or later, and before the new one. The earliest comes first, and the lead's first in a tie. `on_strike` can't fail, so catch your own failures inside it. |
-| `box.wind(time)` | Moves silently to an earlier or a later time, or to the end if that's sooner. A note that it lands inside isn't struck. |
+| `box.wind(time)` | Moves silently to an earlier or a later time, or to the end if that's sooner. A note that it lands inside isn't struck. Winding to 0 is instant, and always gives what a new box gives. |
 | `box.sounding()` | Returns a `lead` and a `crab`, each with its present `note` and its `ticks_passed`, which is 0 if it's about to be struck. Returns none if the box is finished. |
 | `box.bookmark()` | Returns a `Bookmark`, a plain value of six numbers that `is Bytes` and `is Json`. A program that owns its strip can keep just this between frames. |
 | `MusicBox.at(code, strip, bookmark)` | A box that acts just like the one that gave the bookmark. Fails with a `WrongBookmark`: `:other_bit_count` if it's from a strip with another bit count, or `:no_such_place` if it plainly doesn't fit this strip. |
@@ -60,6 +60,8 @@ The heads give notes, and a `MusicBox` plays them in time. Its lead voice plays 
 **Damage.** A box can go as far as the first time at which either voice's next note forms no codeword. There `sounding` fails with `Damage { voice, time, position }`, which names the lead if both voices are stuck, and the bit at which that voice's head would fail. Playing or winding any further fails in the same way, after every earlier strike, and leaves the box at that time. It can still be wound back and bookmarked.
 
 **Wrong bookmarks.** A bookmark has no checksum, and knows nothing of its strip but the bit count. One that was altered, or that's used with another code or another strip of the same size, may be refused, or may play wrong notes or report damage that isn't there. It never causes a panic, a hang or a read outside the strip.
+
+The cure is `box.wind(0)`. The box then acts just like a new one, whatever bookmark it came from, and even if its time was 0 already. Winding straight to another time may not mend it, so wind to 0 first.
 
 ## The strip
 A strip is its codewords, of 1 to 20 bits each, one after another from the highest bit of each byte down. The rest of the last byte is written as zeros, and ignored when it's read.
@@ -125,6 +127,7 @@ The first six rules are about any box that didn't come from a wrong bookmark. sr
 - However the playing of a whole tune is cut up, each voice strikes every note exactly once, at its time.
 - In a tune of length L, the crab sounds at time t the note that the lead sounds at L − 1 − t.
 - Any box's bookmark reads back from bytes and from JSON, and gives the very same box. `MusicBox.at` fails with `:other_bit_count` exactly when the bit counts differ.
+- Winding any box to 0 never fails, and gives the very same box as a new one on that code and strip, even after a wrong bookmark. So the first six rules hold for it again.
 - With any strip and any bookmark, a box stays on the strip, and its calls finish and allocate nothing.
 
 The proofs cover which strikes `play` makes. Handing them to your `on_strike` is only tested, since the proofs use one that does nothing. Your own can't reach the box, but may panic, hang or allocate.

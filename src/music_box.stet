@@ -227,7 +227,7 @@ pub fn MusicBox.play(edit self, ticks: Time, on_strike: fn(Strike)) fails Damage
 }
 
 // Moves silently to an earlier or a later time, or to the end if that's sooner. If it fails, the
-// box is at the time of the damage.
+// box is at the time of the damage. Winding to 0 gives a new box, even after a wrong bookmark.
 pub fn MusicBox.wind(edit self, time: Time) fails Damage {
   spec was_in_time = (old self).is_in_time()
   claim if was_in_time or time == 0 { @has_gone_to(time) }
@@ -238,7 +238,12 @@ pub fn MusicBox.wind(edit self, time: Time) fails Damage {
   claim never allocates
   claim terminates
 
-  if time < @time { self = @rewound(time) else MusicBox(@code, @strip) }
+  if time == 0 {
+    self = MusicBox(@code, @strip)
+  } else if time < @time {
+    self = @rewound(time) else MusicBox(@code, @strip)
+  }
+
   @play(time - @time, _ => {})
 }
 
