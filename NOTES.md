@@ -21,6 +21,7 @@
 15. Adding a note never changes another note's word.
 16. Adding a note takes under a second, and the new code plays old strips about as fast as the old one did.
 17. Any box that's wound to 0 acts just like a new box on the same code and strip, whatever bookmark it came from.
+18. Everything that was saved before still loads, and plays the same.
 
 ## Other rules
 - A code depends only on the counts, and not on their order. Among notes with equal counts, the lower pitch and then the shorter note comes first in line for a word, and rests come last.

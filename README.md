@@ -66,9 +66,32 @@ The cure is `box.wind(0)`. The box then acts just like a new one, whatever bookm
 ## The strip
 A strip is its codewords, of 1 to 20 bits each, one after another from the highest bit of each byte down. The rest of the last byte is written as zeros, and ignored when it's read.
 
-It has no header, so to save a tune, keep `strip.bytes`, `strip.bit_count` and `code.words`. They can be the fields of a record that `is Bytes` or `is Json`, as in tests/save.tests. Load them with `Code.from_words` and `Strip.from_bytes`.
+It has no header, so to save a tune, keep `strip.bytes`, `strip.bit_count` and `code.words`. They can be the fields of a record that `is Bytes` or `is Json`, as in tests/save.tests. Load them with `Code.from_words` and `Strip.from_bytes`, and read any JSON as the next section shows.
 
 It has no checksum either, so damage that happens to spell other codewords plays as other notes. That's common: in a melody of 200 notes, about half of all single flipped bits went unreported. If your storage can be damaged, keep a checksum of your own.
+
+## Loading JSON
+Read JSON with `json.decode_strict`, which refuses any note that has a member other than `pitch` and `ticks`. A rest has no `pitch`, or a null one.
+
+```stet
+import json
+import music/crabcanon { Code, Codeword, Note }
+
+fn main() {
+  text = `[[{"pitch":60,"ticks":2},"0"],[{"ticks":1},"1"]]`
+
+  // If a member is misspelled, this fails with a json.Error that says where.
+  words = json.decode_strict<Map<Note, Codeword>>(text)
+  code = Code.from_words(words)
+
+  // Prints "0 is C4:2" and "1 is rest:1".
+  for note, word in code.words { Console.print("{word} is {note}") }
+}
+```
+
+The same call reads a list of notes, or a record of your own that holds the words. It refuses an unknown member of that record too.
+
+**Lenient loading can turn a note into silence.** `json.decode` and `json.try_decode` skip any member that they don't know. So `{"Pitch":60,"ticks":2}` has no `pitch` and loads as rest:2, with no error, and every C4:2 in the tune then plays as a rest.
 
 ## Size and speed
 The code isn't the best possible one. On the frequencies of English letters it's within 2% of Huffman's one-way code, and on each shape of counts that's tested, it's within a bit a note. On other counts, it can be slightly more than a bit.
@@ -146,6 +169,7 @@ The proofs rely on what Stet's own libraries claim, including that a loop on sev
 - **How short the words are.** The proofs would accept a builder that gave every note a word of the same size. That a code is close to Huffman's, and never worse than words of one size, is tested in tests/build.tests. src/choose.tests compares the builder with a plain version.
 - **Which word each note gets,** including how ties are broken, that the order of the counts makes no difference, and that `for_tune` and `from_counts` agree.
 - **How notes, words, strikes and failures are shown as text,** and that a code's `words` read back after you save them.
+- **That strict loading refuses a note with another member,** in tests/save.tests. test/readme.sh runs the example under Loading JSON as it's shown.
 - **That a program which says `must not panic` can make every call.** slow/strict_user.sh checks that, and the gate doesn't run it. Such a program takes about two minutes to prove the first time.
 
 The tests also compare both heads and the packer with a plain version that works on text (tests/plain.tests), using generated codes, damaged strips and tables of every width. That guards against a mistake in what the claims themselves mean by a strip's bits.

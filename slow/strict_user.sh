@@ -69,6 +69,7 @@ fn main() {
   for code in [Code.for_tune(tune), Code.from_counts(counts), Code.from_words(words)] {
     for note, word in code.words { Console.print("{note} is {word}") }
     Console.print(json.encode(code.words))
+    Console.print("{json.decode_strict<Map<Note, Codeword>>(saved.bytes).size} words")
     play(code, code.pack(tune), number)
     play(code, saved, number)
     for note in tune { play(code.with_note(note), saved, number) }

@@ -36,6 +36,7 @@ test "a bookmark can be saved in a record of one's own" {
   saved = SavedTune { strip_bytes: strip.bytes, bookmark: bookmark_at(small_code(), strip, 2) }
   expect bytes.try_decode<SavedTune>(bytes.encode(saved)) == saved
   expect json.try_decode<SavedTune>(json.encode(saved)) == saved
+  expect json.decode_strict<SavedTune>(json.encode(saved)) == saved
 }
 
 test "a bookmark from a strip with another bit count is refused" {

@@ -23,6 +23,7 @@ fn expect_plays(loaded: Saved?, tune: [Note]) {
 test "any tune plays both ways after it's saved as bytes or as JSON" (tune: List<Note>) {
   saved = saved_from(tune)
   expect_plays(bytes.try_decode<Saved>(bytes.encode(saved)), tune)
+  expect_plays(json.decode_strict<Saved>(json.encode(saved)), tune)
   expect_plays(json.try_decode<Saved>(json.encode(saved)), tune)
 }
 
@@ -38,4 +39,28 @@ test "a tune in JSON, worked by hand" {
 test "a saved note or word that can't exist is refused" {
   (good, bad) = each((":60", ":128"), (":2", ":0"), (`"1"`, `"2"`), (`"1"`, `""`))
   expect json.try_decode<Saved>(example.replace(good, bad)) is none
+  expect json.decode_strict<Saved>(example.replace(good, bad)) fails json.Error { .. }
+}
+
+test "strict loading takes a null pitch for a rest" {
+  with_null = example.replace(`{"ticks":1}`, `{"pitch":null,"ticks":1}`)
+  expect json.decode_strict<Saved>(with_null) == json.decode_strict<Saved>(example)
+}
+
+test "strict loading refuses a note with any other member" (name: Text) {
+  if name == "pitch" or name == "ticks" { return }
+
+  member = "{json.quote(name)}:60"
+  (good, bad) = each(
+    (`"pitch":60`, member),
+    (`"ticks":2`, `"ticks":2,` + member),
+    (`"ticks":1`, `"ticks":1,` + member),
+  )
+  expect json.decode_strict<Saved>(example.replace(good, bad)) fails json.Error { .. }
+}
+
+test "lenient loading takes a note with a misspelled pitch for a rest" {
+  misspelled = example.replace("pitch", "Pitch")
+  loaded = each(json.try_decode<Saved>(misspelled), some(json.decode<Saved>(misspelled)))
+  expect_plays(loaded, [Note.rest(2), Note.rest(1), Note.rest(2)])
 }
