@@ -44,6 +44,8 @@ The added note is the code's rarest, so its word is never shorter than an old on
 
 Old strips play the same notes in the new code, and their bookmarks still work. But damaged bits that happen to spell the new word now play as the new note.
 
+**Save the larger code whenever you add a note, and add only to the latest one.** A strip doesn't know which code it was packed in. Two copies of a code that are added to separately can give the same word to different notes, and then play each other's strips wrongly, with no error. After 0, 11 and 101, one copy gives 1001 to A4:1 and another gives it to rest:2, so the second plays the first's A4:1 as a rest.
+
 ## The music box
 The heads give notes, and a `MusicBox` plays them in time. Its lead voice plays the notes in order and its crab voice in reverse, both from time 0, and each note for its ticks. A time or a count of ticks is a `Time`, which is any Int from 0 up.
 

@@ -41,6 +41,21 @@ test "a code that was added to can be saved, loaded and added to again" {
   expect listed(code) == ["0", "11", "101", "1001", "10001"]
 }
 
+test "two copies of a code give one word to different notes, and the latest code doesn't" {
+  rest = Note.rest(2)
+  latest = small_code().with_note(a4)
+  strip = latest.pack([c4, a4, e4])
+  expect "{latest.words[a4]}" == "1001" and strip == strip_of("0100111")
+
+  other_copy = small_code().with_note(rest)
+  expect "{other_copy.words[rest]}" == "1001"
+  expect ForwardHead(other_copy, strip).list() == [c4, rest, e4]
+
+  larger = latest.with_note(rest)
+  expect "{larger.words[rest]}" == "10001"
+  expect ForwardHead(larger, strip).list() == [c4, a4, e4]
+}
+
 test "a bookmark still works after a note is added" {
   small = small_code()
   strip = small.pack([c4, e4, g4])
