@@ -1,14 +1,14 @@
 # Notes
 
 ## Open questions about the spec
-- **May an added note have a shorter word than an old note has?** The ticket "Give a code a word for one more note" calls the added note the code's rarest, and gives it the shortest free word. That can break rule 5: the counts 54, 22, 3 and 2 get the words 0, 11, 1001 and 10001, which leave 101 free. For now rule 5 wins, so the note gets the shortest free word that's no shorter than any old one, which here is 10101. If only shorter words are free, the code has no room.
+None.
 
 ## Rules that must always hold
 1. The forward head plays exactly the notes that I wrote, and the backward head plays the same notes in reverse, even when the strip ends partway through a byte.
 2. No codeword begins or ends another.
 3. A head never reads beyond the strip. Whatever lies in the rest of the last byte makes no difference.
 4. Bits that form no codeword are reported as an error. They never come out as a note, or as the end of the tune, and never crash the box.
-5. A note never has a longer codeword than a rarer note has. A note that's added to a code is its rarest.
+5. A note never has a longer codeword than a rarer note has. A note that's added to a code is its rarest, so its word is never shorter than an old one, and a code with only shorter words free has no room.
 6. A head decodes in place, and keeps little more than its position, so a tune of ten million notes packs and plays both ways in seconds.
 7. What a box sounds and strikes depends only on its tune and its time, however it got there.
 8. However I cut up the playing of a whole tune, each voice strikes every note exactly once, at its time.
