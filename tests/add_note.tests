@@ -76,6 +76,20 @@ test "the empty code has room for two notes, and a full code accepts one that it
   expect code.with_note(c).words.entry_list() == code.words.entry_list()
 }
 
+test "a code that's still in use stays as it was, whether adding succeeds or fails" {
+  (c, d, e) = (Note.tone(60, 1), Note.tone(62, 1), Note.tone(64, 1))
+  var code = Code.for_tune([c, d])
+  same = code.with_note(c)
+  expect same.words.keys() == [c, d] and listed(same) == ["0", "1"]
+  expect code.with_note(e) fails NoRoom { note: e }
+  for note in [c, e, d] {
+    code = code.with_note(note) catch _ { continue }
+  }
+
+  expect code.words.keys() == [c, d] and listed(code) == ["0", "1"]
+  expect code.pack([c, d]) == strip_of("01")
+}
+
 test "a refusal names the note" {
   expect "{NoRoom { note: e4 }}" == "the code has no room for E4:1"
 }
