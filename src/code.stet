@@ -1,5 +1,6 @@
 // A code gives each of its notes a codeword.
 
+import cost
 import ./choose { choose_words }
 import ./codeword { Codeword, WordSize, begins_or_ends, is_two_way, max_word_size }
 import ./count { Tally, max_tune_size, rank_notes }
@@ -174,6 +175,8 @@ pub fn Code.with_note(self, note: Note) -> Code fails NoRoom {
     error.note == note and every word: Codeword { not suits_rarest(word, @words) }
   }
 
+  // A known note costs no more in a large code than in a small one.
+  claim if @words.has(note) { cost.steps() <= 10 }
   claim never panics
   claim terminates
 
