@@ -1,7 +1,7 @@
 # Notes
 
 ## Open questions about the spec
-None.
+- **Should a known note also be cheap to add when the caller keeps the old code in case of `NoRoom`?** I read "keep only the result" as leaving that out. Such a caller, as in `code = code.with_note(note) catch _ { continue }` or with the code in an `edit` parameter, still pays for a copy on each call, and the README says to ask first. Sharing a code's tables would mend that, but a code could then no longer be a `const`. A new call that edits the code in place would mend it too.
 
 ## Rules that must always hold
 1. The forward head plays exactly the notes that I wrote, and the backward head plays the same notes in reverse, even when the strip ends partway through a byte.
@@ -22,6 +22,7 @@ None.
 16. Adding a note takes under a second, and the new code plays old strips about as fast as the old one did.
 17. Any box that's wound to 0 acts just like a new box on the same code and strip, whatever bookmark it came from.
 18. Everything that was saved before still loads, and plays the same.
+19. If I keep only the result, adding a note that the code has costs about as much as asking for it, whatever the code's size. A code that I go on using stays as it was, also when adding fails.
 
 ## Other rules
 - A code depends only on the counts, and not on their order. Among notes with equal counts, the lower pitch and then the shorter note comes first in line for a word, and rests come last.

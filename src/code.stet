@@ -159,7 +159,10 @@ spec fn is_best_for_rarest(word: Codeword, words: Map<Note, Codeword>) -> Bool {
 
 // Returns a code with the same words in the same order, and then one for this note, unless it has
 // one already. Strips that were packed in this code play the same in that one.
-pub fn Code.with_note(self, note: Note) -> Code fails NoRoom {
+//
+// It takes the code, so that only a caller who goes on using the old one pays for a copy. Sharing
+// the tables in a Frozen would save that copy too, but then a code couldn't be a `const`.
+pub fn Code.with_note(take self, note: Note) -> Code fails NoRoom {
   claim if @words.has(note) { succeeds and identical(result.words, @words) }
   claim if succeeds and not @words.has(note) {
     result.words.keys() == @words.keys() + [note]
@@ -182,8 +185,9 @@ pub fn Code.with_note(self, note: Note) -> Code fails NoRoom {
 
   if @words.has(note) { return self }
 
-  var words = copy @words
-  words[note] = word_for_rarest(@words) else fail NoRoom { note }
+  word = word_for_rarest(@words) else fail NoRoom { note }
+  var words = take @words
+  words[note] = word
 
   // The width was chosen from counts that the code doesn't keep, and still suits the old strips.
   lookup = Lookup(words, @lookup.width)

@@ -312,7 +312,11 @@ pub fn with_notes(code: Code, notes: [Note]) -> Code {
 pub fn with_known_notes(take code: Code, tune: [Note]) -> Code {
   claim if has_words_for(old code.words, tune) { cost.steps() <= 11 * tune.size }
 
-  for note in tune { code = code.with_note(note) }
+  for note in tune {
+    invariant if has_words_for(old code.words, tune) { identical(code.words, old code.words) }
+
+    code = code.with_note(note)
+  }
 
   code
 }
