@@ -50,6 +50,11 @@ pub fn plays_any_tune(tune: [Note]) -> Bool {
   plays_what_was_packed(Code.for_tune(tune), tune)
 }
 
+// Strips with the same bits are equal, and give back the same bytes, however they were made.
+pub proof fn bits_decide_everything(a: Strip, b: Strip) {
+  claim if a.bit_list() == b.bit_list() { a == b and a.bytes == b.bytes }
+}
+
 // The heads also play a strip that was saved, whatever is then in the rest of its last byte. And
 // wherever either head has got to, new heads can carry on from there in both directions.
 pub fn carries_on(code: Code, strip: Strip, tune: [Note], played: Size, position: Size) -> Bool {

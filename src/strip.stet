@@ -5,9 +5,10 @@ part proofs/strip
 import ./codeword { Codeword }
 
 // Each byte is filled from its highest bit down. Any bits that are left over in the last byte
-// aren't part of the strip.
+// aren't part of the strip, and are zeros.
 pub type Strip { pub readonly bytes: List<u8>, pub readonly bit_count: Size }
   where bytes.size == (bit_count + 7) / 8
+  claim @has_clean_end()
 
 pub data WrongSize { byte_count: Size, bit_count: Size }
 
