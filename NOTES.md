@@ -6,7 +6,7 @@
 ## Rules that must always hold
 1. The forward head plays exactly the notes that I wrote, and the backward head plays the same notes in reverse, even when the strip ends partway through a byte.
 2. No codeword begins or ends another.
-3. A head never reads beyond the strip. Whatever lies in the rest of the last byte makes no difference.
+3. A head never reads beyond the strip. Nothing that I can see of a strip depends on what was in the rest of its last byte.
 4. Bits that form no codeword are reported as an error. They never come out as a note, or as the end of the tune, and never crash the box.
 5. A note never has a longer codeword than a rarer note has. A note that's added to a code is its rarest, so its word is never shorter than an old one, and a code with only shorter words free has no room.
 6. A head decodes in place, and keeps little more than its position, so a tune of ten million notes packs and plays both ways in seconds.

@@ -30,7 +30,7 @@ demo/main.stet prints what a box sounds at each tick as a piano roll. Build and 
 | `Code.from_words(map)` | Makes a code from your own words, such as `Codeword.parse("101")`. Fails with `Clash` if one begins or ends another. |
 | `code.with_note(note)` | Returns a new code that has a word for this note too, and still plays the old strips. Fails with `NoRoom`, which names the note, if there's no word to give it. |
 | `code.pack(notes)` | Returns a `Strip`. Fails with `UnknownNote` if the code has no word for a note. |
-| `Strip.from_bytes(bytes, bit_count)` | Makes a strip from saved bytes. Fails with `WrongSize` unless there are just enough bytes. |
+| `Strip.from_bytes(bytes, bit_count)` | Makes a strip from saved bytes, and clears the rest of the last one. Fails with `WrongSize` unless there are just enough bytes. |
 | `ForwardHead(code, strip)`, `BackwardHead(code, strip)` | A head at either end. It borrows the code and the strip, keeps only its `position` in bits and a window on the next few, and works in a `for` loop. |
 | `head.next()` | Returns a note, or none at the far end. Fails with `NoCodeword` if the bits form no word, or the strip runs out inside one. |
 | `ForwardHead.at(code, strip, position)`, and the same for `BackwardHead` | Carries on from a position that either head had. A position beyond the strip panics, and one inside a word can play notes that weren't written. |
@@ -68,11 +68,11 @@ The heads give notes, and a `MusicBox` plays them in time. Its lead voice plays 
 The cure is `box.wind(0)`. The box then acts just like a new one, whatever bookmark it came from, and even if its time was 0 already. Winding straight to another time may not mend it, so wind to 0 first.
 
 ## The strip
-A strip is its codewords, of 1 to 20 bits each, one after another from the highest bit of each byte down. The rest of the last byte is written as zeros, and ignored when it's read.
+A strip is its codewords, of 1 to 20 bits each, one after another from the highest bit of each byte down. The rest of the last byte is always zeros. `Strip.from_bytes` accepts anything there and clears it, so strips with the same bit count and bits are equal, and give back the same `bytes`.
 
 It has no header, so to save a tune, keep `strip.bytes`, `strip.bit_count` and `code.words`. They can be the fields of a record that `is Bytes` or `is Json`, as in tests/save.tests. Load them with `Code.from_words` and `Strip.from_bytes`, and read any JSON as the next section shows.
 
-It has no checksum either, so damage that happens to spell other codewords plays as other notes. That's common: in a melody of 200 notes, about half of all single flipped bits went unreported. If your storage can be damaged, keep a checksum of your own.
+It has no checksum either, so damage that happens to spell other codewords plays as other notes. That's common: in a melody of 200 notes, about half of all single flipped bits went unreported. If your storage can be damaged, keep a checksum of your own, of `strip.bytes` and `strip.bit_count`.
 
 ## Loading JSON
 Read JSON with `json.decode_strict`, which refuses any note that has a member other than `pitch` and `ticks`. A rest has no `pitch`, or a null one.
@@ -129,6 +129,7 @@ These hold for every input, short of running out of memory. src/proved.stet has 
 **Packing and playing**
 - Any tune gets a code from `Code.for_tune`, and packs in it. The forward head then plays exactly its notes, the backward head plays them in reverse, and both stop. The same goes for any other code that has words for the notes.
 - That's still so for a strip that was saved, whatever is in the rest of its last byte, and for heads that carry on from between any two notes.
+- Every strip has zeros in the rest of its last byte, so strips with the same bits are equal, and give back the same bytes. `Strip.from_bytes` keeps every bit up to the bit count, and a strip's own `bytes` and `bit_count` load as an equal strip.
 - `code.pack` writes the notes' words one after another, and then zeros to the end of the byte. It fails exactly when a note has no word, and names the first such note.
 - On any strip at all, `next` plays a note exactly when that note's whole word is next on the strip, and moves over just that word. It returns none exactly at the far end. Otherwise it fails, says where, and stays there.
 - So if a head gets from one end to the other, the strip's bits are the words of the notes that it played. Damage is reported unless it spells another tune.

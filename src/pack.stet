@@ -25,11 +25,9 @@ pub spec fn spelled(words: Map<Note, Codeword>, notes: [Note]) -> [Int] {
   notes.flat_map(note => if words.get(note) is some(word) { word.bit_list() } else { [] })
 }
 
-// Whether the strip has the notes' words and nothing else, and then zeros to the end of its byte.
+// Whether the strip has the notes' words and nothing else.
 pub spec fn is_packed(words: Map<Note, Codeword>, notes: [Note], strip: Strip) -> Bool {
-  has_words_for(words, notes)
-    and strip.bit_list() == spelled(words, notes)
-    and strip.has_clean_end()
+  has_words_for(words, notes) and strip.bit_list() == spelled(words, notes)
 }
 
 pub spec fn has_words_for(words: Map<Note, Codeword>, notes: [Note]) -> Bool {
@@ -231,10 +229,7 @@ fn Table.pack_batch(self, tune: [Note], start: Size, piece_size: Size) -> List<S
     has_words_for(@words, batch) and joined(result) == spelled(@words, batch)
   }
 
-  claim if succeeds {
-    are_small(result, piece_size) and every piece in result { piece.has_clean_end() }
-  }
-
+  claim if succeeds { are_small(result, piece_size) }
   claim if fails error {
     if has_words_for(@words, tune[..start]) {
       is_first_unknown(@words, tune, error.note, error.index)
@@ -269,8 +264,7 @@ fn Table.pack_batch(self, tune: [Note], start: Size, piece_size: Size) -> List<S
 spec fn joined(pieces: [Strip]) -> [Int] { pieces.flat_map(piece => piece.bit_list()) }
 
 fn append_all(edit strip: Strip, pieces: [Strip]) {
-  proved require strip.has_clean_end() and every piece in pieces { piece.has_clean_end() }
-  claim strip.bit_list() == (old strip).bit_list() + joined(pieces) and strip.has_clean_end()
+  claim strip.bit_list() == (old strip).bit_list() + joined(pieces)
 
   for piece in pieces { strip.append(piece) }
 }

@@ -13,13 +13,13 @@ import ./lookup { Direction }
 import ./music_box { Bookmark, MusicBox, Sounding, Time, give }
 import ./note { Note }
 import ./pack { has_words_for, spelled }
-import ./strip { Strip }
+import ./strip { Strip, byte_from_bits }
 import ./timeline {
   Onset, Spot, found_at, note_at, onset_at, onsets_before, onsets_only_grow, reaches, spot_at,
   stays_ahead,
 }
 
-// Whether the strip's bits are the tune's words. The rest of its last byte may be anything.
+// Whether the strip's bits are the tune's words.
 spec fn holds(code: Code, strip: Strip, tune: [Note]) -> Bool {
   has_words_for(code.words, tune) and strip.bit_list() == spelled(code.words, tune)
 }
@@ -53,10 +53,24 @@ pub fn plays_any_tune(tune: [Note]) -> Bool {
 // Strips with the same bits are equal, and give back the same bytes, however they were made.
 pub proof fn bits_decide_everything(a: Strip, b: Strip) {
   claim if a.bit_list() == b.bit_list() { a == b and a.bytes == b.bytes }
+
+  if a.bit_list() == b.bit_list() {
+    prove every at in 0..a.bytes.size { a.bytes[at] == b.bytes[at] } by {
+      byte_from_bits(a, at)
+      byte_from_bits(b, at)
+    }
+  }
 }
 
-// The heads also play a strip that was saved, whatever is then in the rest of its last byte. And
-// wherever either head has got to, new heads can carry on from there in both directions.
+// What a strip gives to be saved loads as the very same strip.
+pub fn strip_from_saved(strip: Strip) -> Strip {
+  claim succeeds and result == strip
+
+  Strip.from_bytes(strip.bytes, strip.bit_count)
+}
+
+// The heads also play a strip that was saved. And wherever either head has got to, new heads can
+// carry on from there in both directions.
 pub fn carries_on(code: Code, strip: Strip, tune: [Note], played: Size, position: Size) -> Bool {
   require played <= tune.size, position <= strip.bit_count
   claim if holds(code, strip, tune) and position == position_after(code, tune, played) {

@@ -8,7 +8,7 @@ import ./codeword { Codeword }
 // aren't part of the strip, and are zeros.
 pub type Strip { pub readonly bytes: List<u8>, pub readonly bit_count: Size }
   where bytes.size == (bit_count + 7) / 8
-  claim @has_clean_end()
+  claim has_clean_end(@bytes, @bit_count)
 
 pub data WrongSize { byte_count: Size, bit_count: Size }
 
@@ -20,13 +20,19 @@ pub WrongSize is Shown {
 }
 
 // Makes a strip from the `bytes` and `bit_count` that you saved from another. The bits aren't
-// checked until a head reads them.
+// checked until a head reads them. The rest of the last byte may be anything, and is cleared.
 pub fn Strip.from_bytes(take bytes: List<u8>, bit_count: Size) -> Strip fails WrongSize {
   claim succeeds == (bit_count <= 8 * (old bytes).size < bit_count + 8)
-  claim if succeeds { result.bytes == old bytes and result.bit_count == bit_count }
+  claim if succeeds {
+    result.bit_count == bit_count
+      and every at in 0..bit_count { result.bit(at) == bit_in(old bytes, at) }
+  }
+
   claim never panics
 
   if bytes.size != (bit_count + 7) / 8 { fail WrongSize { byte_count: bytes.size, bit_count } }
+
+  if bit_count % 8 != 0 { bytes[bit_count / 8] &= ~(u8(0xff) >> (bit_count % 8)) }
   Strip { bytes, bit_count }
 }
 
@@ -43,8 +49,10 @@ internal spec fn Strip.bit_list(self) -> [Int] {
 }
 
 // Whether the rest of the last byte is zeros.
-internal spec fn Strip.has_clean_end(self) -> Bool {
-  @bit_count % 8 == 0 or @bytes[@bit_count / 8] <<% (@bit_count % 8) == 0
+spec fn has_clean_end(bytes: [u8], bit_count: Int) -> Bool {
+  require bit_count >= 0, bytes.size == (bit_count + 7) / 8
+
+  bit_count % 8 == 0 or bytes[bit_count / 8] <<% (bit_count % 8) == 0
 }
 
 // Whether the whole word is on the strip, starting at this position.
@@ -134,8 +142,7 @@ internal fn Strip.shrink_to_fit(edit self) { @bytes.shrink_to_fit() }
 
 // Adds another strip's bits after these.
 internal simd fn Strip.append(edit self, more: Strip) {
-  proved require @has_clean_end() and more.has_clean_end()
-  claim @bit_list() == (old self).bit_list() + more.bit_list() and @has_clean_end()
+  claim @bit_list() == (old self).bit_list() + more.bit_list()
 
   used = u8(@bit_count % 8)
   start = @bit_count / 8
@@ -151,7 +158,7 @@ internal simd fn Strip.append(edit self, more: Strip) {
   }
 
   @bytes.truncate((@bit_count + 7) / 8)
-  proof joined_bytes_have_both(self, old self, more)
+  proof joined_bytes_have_both(@bytes, old self, more)
 }
 
 // The last `count` bits of one byte, and then the first bits of the next.
@@ -234,7 +241,7 @@ internal inline fn Writer.add(edit self, run: u64, size: u64) {
 }
 
 pub fn Writer.finish(take self) -> Strip {
-  claim result.bit_list() == (old self).bit_list() and result.has_clean_end()
+  claim result.bit_list() == (old self).bit_list()
 
   bit_count = 8 * @finished + Int(@pending_size)
   var bytes = take @bytes
