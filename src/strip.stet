@@ -129,9 +129,7 @@ inline fn Strip.load_near_edge(self, at: Int) -> u64 {
 inline fn Strip.byte_at(self, at: Int) -> u8 {
   claim every i in 0..8 { Int((result >> (7 - i)) & 1) == @bit(8 * at + i) }
 
-  byte = @bytes.get(at) else return 0
-  padding = max(8 * at + 8 - @bit_count, 0)
-  (byte >> padding) << padding
+  @bytes.get(at) else 0
 }
 
 internal fn Strip.empty() -> Strip { Strip { bytes: [], bit_count: 0 } }
