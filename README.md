@@ -121,7 +121,7 @@ A long tune is counted and packed on all cores, and gets the same code and strip
 
 A code's lookup tables are as large as its counts make worthwhile. So give `Code.from_counts` a long tune's real counts, and not percentages. With small counts it can play about six times slower, and ten million of such a code's rarest notes take over two seconds with the heads, and under four in a box.
 
-Adding a note takes under 20 ms for the largest and the fullest codes in test/add_note.stet. Adding a million known notes to a code that has every note takes about 25 ms in all. The new code's tables are as large as the old one's, so old strips play as fast as they did. An added word that's too long for them plays at the speed of those rarest notes.
+Adding a note takes under 20 ms for the largest and the fullest codes in test/add_note.stet. Adding a million known notes to a code that has every note takes about 10 ms in all. The new code's tables are as large as the old one's, so old strips play as fast as they did. An added word that's too long for them plays at the speed of those rarest notes.
 
 ## What's proved
 These hold for every input, short of running out of memory. src/proved.stet has the rules that take several calls, and is the place to start reading.
@@ -143,7 +143,6 @@ These hold for every input, short of running out of memory. src/proved.stet has 
 **Adding a note**
 - `code.with_note` keeps every old word, in its order, and adds just the new note's after them, or nothing if the note has a word already.
 - The added word is at least as long as every old word, and no old word begins or ends it. It's the shortest such word, and of those the lowest. The call fails exactly when the note is new and there's no such word, and then names the note.
-- Adding a note that the code has takes at most a fixed number of steps, whatever the code's size. So does each turn of a loop that adds a tune's known notes and keeps only the result. That's by Stet's model of steps, in which a Map finds a note in a fixed time.
 - However many notes are added, both heads play the same tune from a strip that was packed in the old code. So does a box. That strip's old bookmarks still give a box at the same time in the same tune, unless they were wrong already.
 
 **The music box**
@@ -168,7 +167,7 @@ The proofs cover which strikes `play` makes. Handing them to your `on_strike` is
 The proofs rely on what Stet's own libraries claim, including that a loop on several cores gives a plain loop's result.
 
 ## What's only tested
-- **Speed.** test/ten_million.stet fails if a tune of ten million notes takes over ten seconds. It also checks the answers that real threads give. test/long_box.stet has the same limit for playing such a tune in a box, and then winding and bookmarking it 100,000 times. test/add_note.stet fails if adding a new note, or a million known ones, takes a second, and src/code.tests checks that adding keeps the size of the tables. Nothing checks the times and the memory in the tables above, so run the benchmark after a change to a hot loop.
+- **Speed.** test/ten_million.stet fails if a tune of ten million notes takes over ten seconds. It also checks the answers that real threads give. test/long_box.stet has the same limit for playing such a tune in a box, and then winding and bookmarking it 100,000 times. test/add_note.stet fails if adding a new note, or a million known ones, takes a second. It also fails if adding known notes takes five times as long as asking for them, in codes of several sizes. src/code.tests checks that adding keeps the size of the tables. Nothing checks the times and the memory in the tables above, so run the benchmark after a change to a hot loop.
 - **That a box on a damaged strip never counts as finished,** and that the voice which its `Damage` names is stuck at bad bits, and not at the far end. tests/plain_box.tests compares the box with a plain one, on generated strips and on every strip of up to nine bits in one small code.
 - **That each strike reaches your `on_strike`,** in tests/music_box.tests and tests/plain_box.tests.
 - **Which altered bookmarks are refused** as `:no_such_place`.

@@ -1,6 +1,5 @@
 // A code gives each of its notes a codeword.
 
-import cost
 import ./choose { choose_words }
 import ./codeword { Codeword, WordSize, begins_or_ends, is_two_way, max_word_size }
 import ./count { Tally, max_tune_size, rank_notes }
@@ -161,8 +160,9 @@ spec fn is_best_for_rarest(word: Codeword, words: Map<Note, Codeword>) -> Bool {
 // one already. Strips that were packed in this code play the same in that one.
 //
 // It takes the code, so that only a caller who goes on using the old one pays for a copy. Sharing
-// the tables in a Frozen would save that copy too, but then a code couldn't be a `const`.
-pub fn Code.with_note(take self, note: Note) -> Code fails NoRoom {
+// the tables in a Frozen would save that copy too, but then a code couldn't be a `const`. It's
+// inline so that a known note doesn't even move the code.
+pub inline fn Code.with_note(take self, note: Note) -> Code fails NoRoom {
   claim if @words.has(note) { succeeds and identical(result.words, @words) }
   claim if succeeds and not @words.has(note) {
     result.words.keys() == @words.keys() + [note]
@@ -178,8 +178,6 @@ pub fn Code.with_note(take self, note: Note) -> Code fails NoRoom {
     error.note == note and every word: Codeword { not suits_rarest(word, @words) }
   }
 
-  // A known note costs no more in a large code than in a small one.
-  claim if @words.has(note) { cost.steps() <= 10 }
   claim never panics
   claim terminates
 

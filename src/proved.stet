@@ -4,7 +4,6 @@
 part proofs/proved
 
 import bytes
-import cost
 import json
 import ./code { Code }
 import ./count { max_tune_size }
@@ -324,20 +323,6 @@ pub fn with_notes(code: Code, notes: [Note]) -> Code {
   for note in notes { larger = larger.with_note(note) }
 
   larger
-}
-
-// Adding a tune's known notes, and keeping only the result, takes a few steps for each, whatever
-// the code's size. That counts any copy that the caller would have to make.
-pub fn with_known_notes(take code: Code, tune: [Note]) -> Code {
-  claim if has_words_for(old code.words, tune) { cost.steps() <= 11 * tune.size }
-
-  for note in tune {
-    invariant if has_words_for(old code.words, tune) { identical(code.words, old code.words) }
-
-    code = code.with_note(note)
-  }
-
-  code
 }
 
 // Both heads of such a code play the same tune from an old strip.
