@@ -249,11 +249,18 @@ fn Table.pack_batch(self, tune: [Note], start: Size, piece_size: Size) -> List<S
       error.note,
       error.index - start - failed * piece_size,
     )
+
+    // This step and the one on the pieces' sizes spare the prover its longer search.
+    prove every i in 0..failed { (i + 1) * piece_size <= error.index - start }
     prove every i in 0..failed { has_words_for(@words, notes.chunk_up_to(i, piece_size)) }
     proof chunks_have_words(@words, notes, failed, piece_size)
     proof chunk_bounds(@words, notes, failed, piece_size)
     prove is_first_unknown(@words, notes, error.note, error.index - start)
     fail error
+  }
+
+  prove every i, piece in pieces {
+    piece.bytes.size <= 3 * notes.chunk_up_to(i, piece_size).size
   }
 
   proof pieces_make_whole(@words, notes, pieces, piece_size, pieces.size)
