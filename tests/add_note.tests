@@ -5,7 +5,7 @@ import crabcanon {
   BackwardHead, Code, Codeword, ForwardHead, MusicBox, NoCodeword, NoRoom, Note, UnknownNote,
 }
 import json
-import ./music_box { c4, e4, g4, played, small_code }
+import ./music_box { c4, e4, g4, long_word_code, played, small_code }
 import ./plain { SampleWord, note, strip_of, two_way_words, words_of }
 
 const a4 = Note.tone(69, 1)
@@ -114,6 +114,12 @@ test "an added note passes over a free word that's shorter than a commoner note'
   expect listed(code) == ["0", "11", "1001", "10001"]
   expect plain.is_two_way(listed(code) + ["101"])
   expect "{code.with_note(a4).words[a4]}" == "10101"
+}
+
+test "once a code has a word of the longest size, so does each added note" {
+  code = long_word_code().with_note(a4).with_note(Note.rest(2))
+  expect "{code.words[a4]}" == "10000000000000000101"
+  expect "{code.words[Note.rest(2)]}" == "10000000000000001001"
 }
 
 test "damaged bits that spell the new word play as the new note" {

@@ -1,9 +1,12 @@
 // Bookmarks that are kept, saved, altered, or used with the wrong strip.
 
 import bytes { Bytes }
+import codec
 import crabcanon { Bookmark, Code, Damage, MusicBox, Strip, WrongBookmark }
 import json { Json }
-import ./music_box { all_strikes, c4, damaged_bits, e4, g4, played, small_code, sounds, tune }
+import ./music_box {
+  all_strikes, c4, damaged_bits, e4, g4, long_word_code, played, small_code, sounds, tune,
+}
 import ./plain { strip_of }
 
 fn bookmark_at(code: Code, strip: Strip, time: Size) -> Bookmark {
@@ -71,6 +74,14 @@ fn forged(bit_count: Int, time: Int, lead: (Int, Int), crab: (Int, Int)) -> Book
 test "a bookmark in JSON, worked by hand" {
   expect json.encode(bookmark_at(small_code(), strip_of("011101"), 2))
     == `{"bit_count":6,"time":2,"lead":{"position":1,"ticks_passed":0},"crab":{"position":6,"ticks_passed":2}}`
+}
+
+test "a bookmark keeps its form as bytes" {
+  saved = try codec.from_hex("84c250d8c623e467ee18180382fccf45dd001582fccf45dd0101")
+  code = long_word_code()
+  bookmark = bookmark_at(code, code.pack([c4, g4, e4, c4]), 3)
+  expect bytes.encode(bookmark) == saved
+  expect bytes.try_decode<Bookmark>(saved) == bookmark
 }
 
 test "a bookmark that's off the strip, beyond its note or impossibly late is refused" {

@@ -1,4 +1,4 @@
-import crabcanon { Clash, Code, Codeword }
+import crabcanon { Clash, Code, Codeword, Note }
 import ./plain { SampleWord, is_two_way, note, text_of, words_of }
 
 test "a code keeps the words that it's given" {
@@ -20,6 +20,18 @@ test "a clash names both notes" {
   }
 
   expect false
+}
+
+test "of several clashes, a repeated word is named first, and a beginning before an end" {
+  notes = [Note.tone(60, 1), Note.tone(62, 1), Note.tone(64, 1)]
+  (words, expected) = each(
+    (["1", "0", "10"], "the codeword for C4:1 begins or ends the one for E4:1"),
+    (["0", "01", "01"], "the codeword for D4:1 begins or ends the one for E4:1"),
+  )
+  var given = Map<Note, Codeword>(), refusal = ""
+  for i, word in words { given[notes[i]] = try Codeword.parse(word) }
+  _ = Code.from_words(given) catch clash { refusal = "{clash}" }
+  expect refusal == expected
 }
 
 test "words are refused exactly when a plain comparison finds a clash" (samples: List<SampleWord>) {

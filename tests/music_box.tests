@@ -45,6 +45,22 @@ test "playing a whole tune strikes both voices' notes in time" {
   expect played(edit box, 100).is_empty() and box.time == 7
 }
 
+test "a tune gets its code, packs into one byte, and plays four ticks at a time" {
+  notes = [c4, e4, Note.rest(1), c4]
+  code = Code.for_tune(notes)
+  expect code.words.keys() == notes[..3]
+  expect code.words.map((_, word) => "{word}") == ["0", "11", "101"]
+
+  strip = code.pack(notes)
+  expect strip.bytes == [0x74] and strip.bit_count == 7
+
+  var box = MusicBox(code, strip)
+  expect played(edit box, 4) == [
+    "0 lead C4:2", "0 crab C4:2", "2 lead E4:1", "2 crab rest:1", "3 lead rest:1", "3 crab E4:1",
+  ]
+  expect played(edit box, 4) == ["4 lead C4:2", "4 crab C4:2"] and box.is_finished()
+}
+
 test "playing can be cut up, into no ticks or the most there are" {
   code = Code.for_tune(tune)
   strip = code.pack(tune)
@@ -112,6 +128,28 @@ pub fn small_code() -> Code {
     (e4, Codeword { bits: 0b11, size: 2 }),
     (g4, Codeword { bits: 0b101, size: 3 }),
   ]))
+}
+
+// The words are 0, 11 and 10000000000000000001, which is too long for the lookup tables.
+pub fn long_word_code() -> Code {
+  Code.from_words(Map.of_pairs([
+    (c4, Codeword { bits: 0b0, size: 1 }),
+    (e4, Codeword { bits: 0b11, size: 2 }),
+    (g4, Codeword { bits: 0b1000_0000_0000_0000_0001, size: 20 }),
+  ]))
+}
+
+test "a box winds back into a note that has the longest word, and plays on" {
+  code = long_word_code()
+  strip = code.pack([c4, g4, e4, c4])
+  expect strip.bytes == [0x40, 0x00, 0x0e] and strip.bit_count == 24
+
+  var box = MusicBox(code, strip)
+  box.wind(8)
+  box.wind(3)
+  expect box.sounding() == sounds((g4, 1), (g4, 0))
+  expect played(edit box, 100) == ["3 crab G4:3", "5 lead E4:1", "6 lead C4:2", "6 crab C4:2"]
+  expect box.is_finished() and box.time == 8
 }
 
 pub const damaged_bits = "0111001010"

@@ -1,8 +1,10 @@
 // Saves a tune as the README says to, and loads it again.
 
 import bytes { Bytes }
+import codec
 import crabcanon { BackwardHead, Code, Codeword, ForwardHead, Note, Strip }
 import json { Json }
+import ./music_box { c4, e4 }
 
 data Saved is Bytes, Json { words: Map<Note, Codeword>, bytes: List<u8>, bit_count: Size }
 
@@ -34,6 +36,13 @@ test "a tune in JSON, worked by hand" {
   tune = [Note.tone(60, 2), Note.rest(1), Note.tone(60, 2)]
   expect json.encode(saved_from(tune)) == example
   expect_plays(json.try_decode<Saved>(example), tune)
+}
+
+test "a code's words keep their form as bytes" {
+  saved = try codec.from_hex("6682db7d83f702183c413082db7d83f701184042313182db7d83f701e043313031")
+  words = Code.for_tune([c4, e4, Note.rest(1), c4]).words
+  expect bytes.encode(words) == saved
+  expect (try bytes.try_decode<Map<Note, Codeword>>(saved)).entry_list() == words.entry_list()
 }
 
 test "a strip loads the same whatever is in the rest of its last byte" {
