@@ -3,6 +3,7 @@
 
 pub module
 
+import ./src/clash
 import ./src/code
 import ./src/codeword
 import ./src/head
@@ -19,7 +20,7 @@ pub type Codeword = codeword.Codeword
 pub type WordSize = codeword.WordSize
 
 pub type Code = code.Code
-pub type Clash = code.Clash
+pub type Clash = clash.Clash
 pub type NoRoom = code.NoRoom
 pub type UnknownNote = pack.UnknownNote
 

@@ -1,7 +1,8 @@
 // A code gives each of its notes a codeword.
 
 import ./choose { choose_words }
-import ./codeword { Codeword, WordSize, begins_or_ends, is_two_way, max_word_size }
+import ./clash { Clash, find_clash }
+import ./codeword { Codeword, WordSize, is_two_way, max_word_size }
 import ./count { Tally, max_tune_size, rank_notes }
 import ./lookup { Lookup, Plays, best_width, is_clear_of }
 import ./note { Note, note_orders }
@@ -81,32 +82,13 @@ fn Code.from_ranked(ranked: [Tally]) -> Code {
   }
 
   prove is_two_way(words)
-  Code.with_width(words, best_width(plays)) catch clash {
-    panic("only free words were chosen, but {clash}")
-  }
+  Code.with_width(words, best_width(plays))
 }
 
 spec fn are_different(tallies: [Tally]) -> Bool {
   every i in 0..tallies.size {
     every j in 0..i { tallies[j].note != tallies[i].note }
   }
-}
-
-// The codeword of `part` begins or ends the codeword of `whole`, or is the same.
-pub data Clash { part: Note, whole: Note }
-
-pub Clash is Shown {
-  fn text(self) -> Text {
-    "the codeword for {@part} begins or ends the one for {@whole}"
-  }
-}
-
-// Whether these are two different notes, whose words really do clash.
-spec fn Clash.is_in(self, words: Map<Note, Codeword>) -> Bool {
-  @part != @whole
-    and words.get(@part) is some(part)
-    and words.get(@whole) is some(whole)
-    and begins_or_ends(part, whole)
 }
 
 // Makes a code from codewords that you chose, or that you saved from another code's `words`.
@@ -117,19 +99,18 @@ pub fn Code.from_words(take words: Map<Note, Codeword>) -> Code fails Clash {
   claim never panics
   claim terminates
 
+  if find_clash(words) is some(clash) { fail clash }
+
   // With no counts to go by, each word is expected as often as its size suggests, in a long tune.
   var plays: Plays = [0.0; max_word_size + 1]
   for _, word in words { plays[word.size] += F64(1 << (24 - word.size)) }
   Code.with_width(words, best_width(plays))
 }
 
-// The width is that of the heads' lookup tables.
-fn Code.with_width(take words: Map<Note, Codeword>, width: WordSize) -> Code fails Clash {
-  claim succeeds == is_two_way(old words)
-  claim if succeeds { identical(result.words, old words) }
-  claim if fails clash { clash.is_in(old words) }
-
-  if not is_clearly_two_way(words) and find_clash(words) is some(clash) { fail clash }
+// Makes the heads' lookup tables, this many bits wide, for words that are known not to clash.
+fn Code.with_width(take words: Map<Note, Codeword>, width: WordSize) -> Code {
+  proved require is_two_way(words)
+  claim identical(result.words, old words)
 
   lookup = Lookup(words, width)
   Code { words, lookup }
@@ -188,8 +169,7 @@ pub inline fn Code.with_note(take self, note: Note) -> Code fails NoRoom {
   words[note] = word
 
   // The width was chosen from counts that the code doesn't keep, and still suits the old strips.
-  lookup = Lookup(words, @lookup.width)
-  Code { words, lookup }
+  Code.with_width(words, @lookup.width)
 }
 
 // Returns the shortest free word, and of those the lowest. It passes over any that are shorter than
@@ -228,104 +208,4 @@ pub fn Code.pack(self, tune: [Note]) -> Strip fails UnknownNote {
   claim terminates
 
   pack.pack(@words, tune)
-}
-
-// A quick check, which uses a table with a slot for the bits of every word there could be. It
-// returns false if the table would be too large to be worth it.
-fn is_clearly_two_way(words: Map<Note, Codeword>) -> Bool {
-  claim if result { is_two_way(words) }
-
-  var shortest: WordSize = max_word_size, longest: WordSize = 1
-  for _, word in words {
-    invariant every done, its_word in words {
-      _rest.has(done) or shortest <= its_word.size <= longest
-    }
-
-    (shortest, longest) = (min(shortest, word.size), max(longest, word.size))
-  }
-
-  if 1 << longest > 256 * words.size { return false }
-
-  // If two words have the same bits, one ends the other, so a slot never needs more than one size.
-  var sizes = List.filled(1 << longest, u8(0))
-  for _, word in words {
-    invariant every done, its_word in words {
-      _rest.has(done) or sizes.get(its_word.bits) == its_word.size
-    }
-
-    invariant every done, its_word in words {
-      every other, other_word in words {
-        _rest.has(done) or _rest.has(other) or other == done or other_word.bits != its_word.bits
-      }
-    }
-
-    if sizes[word.bits] != 0 { return false }
-    sizes[word.bits] = word.size
-  }
-
-  for _, whole in words {
-    invariant every done, its_word in words {
-      _rest.has(done)
-        or every _, part in words { part == its_word or not begins_or_ends(part, its_word) }
-    }
-
-    for size in shortest..whole.size {
-      invariant every _, part in words { part.size >= size or not begins_or_ends(part, whole) }
-
-      if sizes[whole.first(size).bits] == size or sizes[whole.last(size).bits] == size {
-        return false
-      }
-    }
-  }
-
-  true
-}
-
-fn find_clash(words: Map<Note, Codeword>) -> Clash? {
-  claim (result is none) == is_two_way(words)
-  claim if result is some(clash) { clash.is_in(words) }
-
-  var owners = Map<Codeword, Note>()
-  for note, word in words {
-    invariant every done, its_word in words { _rest.has(done) or owners.get(its_word) == done }
-    invariant every its_word, owner in owners {
-      not _rest.has(owner) and words.get(owner) == its_word
-    }
-
-    if owners.get(word) is some(part) { return Clash { part, whole: note } }
-    owners[word] = note
-  }
-
-  for whole, word in words {
-    invariant every done, its_word in words {
-      _rest.has(done)
-        or every part, _ in owners { part == its_word or not begins_or_ends(part, its_word) }
-    }
-
-    if owner_of_part(owners, word) is some(part) { return Clash { part, whole } }
-  }
-
-  none
-}
-
-// Returns a note whose codeword is shorter than `whole`, and begins or ends it.
-fn owner_of_part(owners: Map<Codeword, Note>, whole: Codeword) -> Note? {
-  claim if result is none {
-    every part, _ in owners { part.size == whole.size or not begins_or_ends(part, whole) }
-  }
-
-  claim if result is some(note) {
-    any part, owner in owners {
-      owner == note and part != whole and begins_or_ends(part, whole)
-    }
-  }
-
-  for size in 1..whole.size {
-    invariant every part, _ in owners { part.size >= size or not begins_or_ends(part, whole) }
-
-    if owners.get(whole.first(size)) is some(note) { return note }
-    if owners.get(whole.last(size)) is some(note) { return note }
-  }
-
-  none
 }

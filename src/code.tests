@@ -33,16 +33,6 @@ test "a window lasts through a run of the longest words that the tables have" {
   }
 }
 
-// Words this short clash often, and are always worth a table.
-type ShortWord = List<Bool> where 1 <= it.size <= 7
-
-test "the quick check agrees with a plain comparison" (samples: List<ShortWord>, extra: ShortWord) {
-  words = two_way_words(samples.map(sample => SampleWord(sample)))
-  for some_words in [words + [text_of(extra)], [text_of(extra)] + words] {
-    expect is_clearly_two_way(words_of(some_words)) == plain.is_two_way(some_words)
-  }
-}
-
 // The width decides how fast old strips play.
 test "adding a note keeps the tables' width, even if its word is too long for them" {
   width = u8(each(1, 3, 4, 16))

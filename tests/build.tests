@@ -5,7 +5,9 @@ import ./plain { huffman_size, is_two_way, note }
 fn code_for(counts: [Size]) -> Code {
   var map = Map<Note, Size>()
   for number, count in counts { map[note(number)] = count }
-  Code.from_counts(map)
+  code = Code.from_counts(map)
+  expect Code.from_words(code.words) succeeds
+  code
 }
 
 // Returns the word for each count.
