@@ -1,10 +1,11 @@
 // A code gives each of its notes a codeword.
 
+import ./added_word { is_best_for_rarest, suits_rarest, word_for_rarest }
 import ./choose { choose_words }
 import ./clash { Clash, find_clash }
 import ./codeword { Codeword, WordSize, is_two_way, max_word_size }
 import ./count { Tally, max_tune_size, rank_notes }
-import ./lookup { Lookup, Plays, best_width, is_clear_of }
+import ./lookup { Lookup, Plays, best_width }
 import ./note { Note, note_orders }
 import ./pack { UnknownNote, has_words_for, is_first_unknown, is_packed }
 import ./strip { Strip }
@@ -107,34 +108,11 @@ pub fn Code.from_words(take words: Map<Note, Codeword>) -> Code fails Clash {
   Code.with_width(words, best_width(plays))
 }
 
-// Makes the heads' lookup tables, this many bits wide, for words that are known not to clash.
-fn Code.with_width(take words: Map<Note, Codeword>, width: WordSize) -> Code {
-  proved require is_two_way(words)
-  claim identical(result.words, old words)
-
-  lookup = Lookup(words, width)
-  Code { words, lookup }
-}
-
 // The code has no word left to give this note.
 pub data NoRoom { note: Note }
 
 pub NoRoom is Shown {
   fn text(self) -> Text { "the code has no room for {@note}" }
-}
-
-// Whether a note that's rarer than all the others could have this word.
-spec fn suits_rarest(word: Codeword, words: Map<Note, Codeword>) -> Bool {
-  is_clear_of(word, words) and every _, other in words { other.size <= word.size }
-}
-
-// Whether it's the shortest such word, and of those the lowest.
-spec fn is_best_for_rarest(word: Codeword, words: Map<Note, Codeword>) -> Bool {
-  suits_rarest(word, words) and every other: Codeword {
-    if suits_rarest(other, words) {
-      word.size < other.size or (word.size == other.size and word.bits <= other.bits)
-    }
-  }
 }
 
 // Returns a code with the same words in the same order, and then one for this note, unless it has
@@ -172,31 +150,13 @@ pub inline fn Code.with_note(take self, note: Note) -> Code fails NoRoom {
   Code.with_width(words, @lookup.width)
 }
 
-// Returns the shortest free word, and of those the lowest. It passes over any that are shorter than
-// an old word, since no note may have a longer word than a rarer note has.
-fn word_for_rarest(words: Map<Note, Codeword>) -> Codeword? {
+// Makes the heads' lookup tables, this many bits wide, for words that are known not to clash.
+fn Code.with_width(take words: Map<Note, Codeword>, width: WordSize) -> Code {
   proved require is_two_way(words)
-  claim if result is some(word) {
-    is_best_for_rarest(word, words)
-  } else {
-    every word: Codeword { not suits_rarest(word, words) }
-  }
+  claim identical(result.words, old words)
 
-  var longest: WordSize = 1
-  for _, word in words {
-    invariant every done, its_word in words { _rest.has(done) or its_word.size <= longest }
-    invariant longest == 1 or any _, its_word in words { its_word.size == longest }
-
-    longest = max(longest, word.size)
-  }
-
-  for size in longest..=max_word_size {
-    invariant every word: Codeword { word.size >= size or not suits_rarest(word, words) }
-
-    if Lookup(words, size).lowest_free_word() is some(word) { return word }
-  }
-
-  none
+  lookup = Lookup(words, width)
+  Code { words, lookup }
 }
 
 // Writes the tune's codewords one after another, with nothing between them or around them.

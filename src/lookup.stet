@@ -192,28 +192,13 @@ inline fn fill_slots(edit slots: [Slot], word: Codeword, width: WordSize) {
   }
 }
 
-// Whether none of the words begins or ends this one.
-internal spec fn is_clear_of(word: Codeword, words: Map<Note, Codeword>) -> Bool {
-  every _, part in words { not begins_or_ends(part, word) }
-}
+// Whether no word begins or ends the word of `width` bits that has this value.
+internal inline fn Lookup.is_empty_at(self, bits: Int) -> Bool {
+  require 0 <= bits < 1 << @width
+  spec whole = Codeword { bits: u32(bits), size: @width }
+  claim result == every _, part in @words { not begins_or_ends(part, whole) }
 
-// Returns the lowest word of `width` bits that no word in the tables begins or ends.
-internal fn Lookup.lowest_free_word(self) -> Codeword? {
-  claim if result is some(word) { word.size == @width and is_clear_of(word, @words) }
-  claim every other: Codeword {
-    if other.size == @width and is_clear_of(other, @words) {
-      result is some(word) and word.bits <= other.bits
-    }
-  }
-
-  prove every word: Codeword {
-    if word.size == @width and is_clear_of(word, @words) {
-      @slots[word.bits].first == unknown and @slots[word.bits].last == unknown
-    }
-  }
-
-  index = try @slots.find_where(slot => slot.first == unknown and slot.last == unknown)
-  Codeword { bits: u32(index), size: @width }
+  @slots[bits].first == unknown and @slots[bits].last == unknown
 }
 
 // How many notes are expected to be played, by the size of their words.
