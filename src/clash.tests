@@ -1,4 +1,5 @@
-import /tests/plain { SampleWord, text_of, two_way_words, words_of }
+import ../tests/helpers { SampleWord, text_of, two_way_words, words_of }
+import ../tests/plain
 
 // Words this short clash often, and are always worth a table.
 type ShortWord = List<Bool> where 1 <= it.size <= 7

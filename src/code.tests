@@ -1,11 +1,5 @@
-import /tests/heads { ladder, play_backward, play_forward }
-import /tests/plain { SampleWord, strip_of, text_of, two_way_words, words_of }
-
-fn expect_plain_answers(code: Code, words: [Text], bits: Str) {
-  strip = strip_of(bits, 0x55)
-  expect play_forward(code, strip) == plain.play_forward(words, bits)
-  expect play_backward(code, strip) == plain.play_backward(words, bits)
-}
+import ../tests/helpers { SampleWord, expect_plain_heads, ladder, text_of, two_way_words, words_of }
+import ../tests/plain
 
 // The strips are long enough for the heads to reload their windows, far from either end.
 test "tables of any width give the plain answers" (
@@ -19,8 +13,8 @@ test "tables of any width give the plain answers" (
 
   code = Code.with_width(words_of(words), width)
   tune = picks.map(pick => words[Int(pick) % words.size]).join("")
-  expect_plain_answers(code, words, tune.repeat(3))
-  expect_plain_answers(code, words, "{tune}{text_of(noise)}{tune}")
+  expect_plain_heads(code, words, tune.repeat(3))
+  expect_plain_heads(code, words, "{tune}{text_of(noise)}{tune}")
 }
 
 test "a window lasts through a run of the longest words that the tables have" {
@@ -29,7 +23,7 @@ test "a window lasts through a run of the longest words that the tables have" {
   code = Code.with_width(words_of(words), u8(width))
   for offset in 0..8 {
     run = words[width - 1].repeat(130 / width + 3)
-    expect_plain_answers(code, words, "{"0".repeat(offset)}{run}{words[19]}{run}{run}")
+    expect_plain_heads(code, words, "{"0".repeat(offset)}{run}{words[19]}{run}{run}")
   }
 }
 
@@ -38,5 +32,5 @@ test "adding a note keeps the tables' width, even if its word is too long for th
   width = u8(each(1, 3, 4, 16))
   code = Code.with_width(words_of(["0", "11", "101"]), width).with_note(plain.note(3))
   expect code.lookup.width == width
-  expect_plain_answers(code, ["0", "11", "101", "1001"], "0111001101".repeat(30))
+  expect_plain_heads(code, ["0", "11", "101", "1001"], "0111001101".repeat(30))
 }

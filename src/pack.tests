@@ -1,7 +1,5 @@
-import /tests/heads { ladder }
-import /tests/plain { SampleWord, note, strip_of, two_way_words, words_of }
-
-fn is_same(a: Strip, b: Strip) -> Bool { a.bytes == b.bytes and a.bit_count == b.bit_count }
+import ../tests/helpers { SampleWord, ladder, strip_of, two_way_words, words_of }
+import ../tests/plain { note }
 
 // Pieces of a few notes make many joins, and more than one batch.
 type PieceSize = Int where 1 <= it <= 12
@@ -18,9 +16,9 @@ test "every way of packing writes the words one after another" (
   tune = numbers.map(number => note(number))
   expected = strip_of(numbers.map(number => words[number]).join(""))
   table = Table(words_of(words))
-  expect is_same(pack_by_map(words_of(words), tune), expected)
-  expect is_same(table.pack(tune, 0), expected)
-  expect is_same(table.pack_in_pieces(tune, piece_size), expected)
+  expect pack_by_map(words_of(words), tune) == expected
+  expect table.pack(tune, 0) == expected
+  expect table.pack_in_pieces(tune, piece_size) == expected
 }
 
 test "four words are packed whether or not they fit in one run, at every alignment" {
@@ -30,7 +28,7 @@ test "four words are packed whether or not they fit in one run, at every alignme
     for last in 0..20 {
       numbers = [offset, 0, 0, 3, 19, 19, 4, last, last, last, last, last, 1]
       expected = strip_of(numbers.map(number => words[number]).join(""))
-      expect is_same(table.pack(numbers.map(number => note(number)), 0), expected)
+      expect table.pack(numbers.map(number => note(number)), 0) == expected
     }
   }
 }

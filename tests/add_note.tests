@@ -5,12 +5,13 @@ import crabcanon {
   BackwardHead, Code, Codeword, ForwardHead, MusicBox, NoCodeword, NoRoom, Note, UnknownNote,
 }
 import json
-import ./music_box { c4, e4, g4, long_word_code, played, small_code }
-import ./plain { SampleWord, note, strip_of, two_way_words, words_of }
+import ./helpers {
+  SampleWord, c4, e4, g4, listed, long_word_code, played, small_code, strip_of, two_way_words,
+  words_of,
+}
+import ./plain { note }
 
 const a4 = Note.tone(69, 1)
-
-fn listed(code: Code) -> List<Text> { code.words.map((_, word) => "{word}") }
 
 test "each added note gets the shortest free word, and the old code stays as it was" {
   small = small_code()
@@ -141,11 +142,11 @@ test "a code whose only free word is shorter than an old one has no room" {
 }
 
 // Words this short often fill a code, and the plain search can go well past them.
-type ShortWord = List<Bool> where 1 <= it.size <= 5
+type TinyWord = List<Bool> where 1 <= it.size <= 5
 
 const searched_bits = 11
 
-test "added words are those that a plain search finds" (samples: List<ShortWord>) {
+test "added words are those that a plain search finds" (samples: List<TinyWord>) {
   var code = Code.from_words(words_of(two_way_words(samples.map(sample => SampleWord(sample)))))
   for ticks in 1..=3 {
     words = listed(code)

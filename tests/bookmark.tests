@@ -4,10 +4,10 @@ import bytes { Bytes }
 import codec
 import crabcanon { Bookmark, Code, Damage, MusicBox, Strip, WrongBookmark }
 import json { Json }
-import ./music_box {
-  all_strikes, c4, damaged_bits, e4, g4, long_word_code, played, small_code, sounds, tune,
+import ./helpers {
+  all_strikes, c4, damaged_bits, e4, g4, long_word_code, played, short_tune, small_code, sounds,
+  strip_of,
 }
-import ./plain { strip_of }
 
 fn bookmark_at(code: Code, strip: Strip, time: Size) -> Bookmark {
   var box = MusicBox(code, strip)
@@ -16,8 +16,8 @@ fn bookmark_at(code: Code, strip: Strip, time: Size) -> Bookmark {
 }
 
 test "a box carries on from a bookmark that was saved as bytes or as JSON" {
-  code = Code.for_tune(tune)
-  strip = code.pack(tune)
+  code = Code.for_tune(short_tune)
+  strip = code.pack(short_tune)
   bookmark = bookmark_at(code, strip, 5)
   loaded = try each(
     bytes.try_decode<Bookmark>(bytes.encode(bookmark)),
@@ -43,9 +43,9 @@ test "a bookmark can be saved in a record of one's own" {
 }
 
 test "a bookmark from a strip with another bit count is refused" {
-  code = Code.for_tune(tune)
-  bookmark = bookmark_at(code, code.pack(tune), each(0, 5))
-  other = code.pack(each(tune[..1], tune[..] + tune[..]))
+  code = Code.for_tune(short_tune)
+  bookmark = bookmark_at(code, code.pack(short_tune), each(0, 5))
+  other = code.pack(each(short_tune[..1], short_tune[..] + short_tune[..]))
   expect MusicBox.at(code, other, bookmark) fails :other_bit_count
 }
 

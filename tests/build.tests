@@ -1,5 +1,6 @@
 import crabcanon { BackwardHead, Code, ForwardHead, Note }
 import random
+import ./helpers { listed }
 import ./plain { huffman_size, is_two_way, note }
 
 fn code_for(counts: [Size]) -> Code {
@@ -46,7 +47,7 @@ test "equal counts go by pitch and then by length, with rests last" {
   expected: List<Text> = ["000", "001", "010", "011", "100", "101"]
   for code in [Code.for_tune(notes), Code.from_counts(Map.of(notes, tied => (tied, Size(1))))] {
     expect code.words.keys() == in_line
-    expect code.words.map((_, word) => "{word}") == expected
+    expect listed(code) == expected
   }
 }
 
@@ -64,7 +65,7 @@ test "the order of the counts makes no difference" (counts: List<(Note, FewTimes
 test "a tune of one note takes a bit a note, and an empty one takes nothing" {
   drone = List.filled(9, Note.rest(3))
   code = Code.for_tune(drone)
-  expect code.words.map((_, word) => "{word}") == ["0"]
+  expect listed(code) == ["0"]
   expect code.pack(drone).bytes == [0, 0] and code.pack(drone).bit_count == 9
 
   silence = Code.for_tune([])

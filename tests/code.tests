@@ -1,9 +1,10 @@
 import crabcanon { Clash, Code, Codeword, Note }
-import ./plain { SampleWord, is_two_way, note, text_of, words_of }
+import ./helpers { SampleWord, listed, text_of, words_of }
+import ./plain { is_two_way, note }
 
 test "a code keeps the words that it's given" {
   code = Code.from_words(words_of(["0", "11", "101", "10000000000000000001"]))
-  expect code.words.map((_, word) => "{word}") == ["0", "11", "101", "10000000000000000001"]
+  expect listed(code) == ["0", "11", "101", "10000000000000000001"]
 }
 
 test "a word may not begin another, end it or repeat it" {

@@ -1,39 +1,9 @@
-import crabcanon { BackwardHead, Code, ForwardHead, NoCodeword, Note, Strip }
-import ./plain { Playing, SampleWord, note, strip_of, text_of, two_way_words, words_of }
-
-pub fn play_forward(code: Code, strip: Strip) -> Playing {
-  var notes = List<Note>()
-  {
-    for played in ForwardHead(code, strip) { notes.push(played) }
-  } catch error {
-    return Playing { notes, stuck_at: error.position }
-  }
-
-  Playing { notes }
+import crabcanon { BackwardHead, Code, ForwardHead, NoCodeword }
+import ./helpers {
+  SampleWord, expect_plain_heads, heard_backward, heard_forward, ladder, strip_of, text_of,
+  two_way_words, words_of,
 }
-
-pub fn play_backward(code: Code, strip: Strip) -> Playing {
-  var notes = List<Note>()
-  {
-    for played in BackwardHead(code, strip) { notes.push(played) }
-  } catch error {
-    return Playing { notes, stuck_at: error.position }
-  }
-
-  Playing { notes }
-}
-
-fn expect_plain_answers(words: [Text], bits: Str, padding: u8) {
-  code = Code.from_words(words_of(words))
-  strip = strip_of(bits, padding)
-  expect play_forward(code, strip) == plain.play_forward(words, bits)
-  expect play_backward(code, strip) == plain.play_backward(words, bits)
-}
-
-// 0, 11, 101, 1001 and so on, which makes one word of each size.
-pub fn ladder() -> List<Text> {
-  List.filled_by(20, i => if i == 0 { "0" } else { "1{"0".repeat(i - 1)}1" })
-}
+import ./plain { Playing, note }
 
 test "both heads play the notes that were packed" (samples: List<SampleWord>, picks: List<u8>) {
   words = two_way_words(samples)
@@ -64,16 +34,16 @@ test "the rest of the last byte is never played" {
   // Zeros there would be more notes, and ones would finish the last word.
   code = Code.from_words(words_of(["0", "11"]))
   padding = u8(each(0x00, 0xff))
-  expect play_forward(code, strip_of("110", padding)) == Playing { notes: [note(1), note(0)] }
-  expect play_forward(code, strip_of("01", padding)) == Playing { notes: [note(0)], stuck_at: 1 }
-  expect play_backward(code, strip_of("110", padding)) == Playing { notes: [note(0), note(1)] }
-  expect play_backward(code, strip_of("01", padding)) == Playing { notes: [], stuck_at: 2 }
+  expect heard_forward(code, strip_of("110", padding)) == Playing { notes: [note(1), note(0)] }
+  expect heard_forward(code, strip_of("01", padding)) == Playing { notes: [note(0)], stuck_at: 1 }
+  expect heard_backward(code, strip_of("110", padding)) == Playing { notes: [note(0), note(1)] }
+  expect heard_backward(code, strip_of("01", padding)) == Playing { notes: [], stuck_at: 2 }
 }
 
 test "the backward head doesn't make up bits before the start" {
   code = Code.from_words(words_of(["00", "11"]))
   strip = strip_of(each("011", "111"))
-  expect play_backward(code, strip) == Playing { notes: [note(1)], stuck_at: 1 }
+  expect heard_backward(code, strip) == Playing { notes: [note(1)], stuck_at: 1 }
 }
 
 test "two heads share a strip, and pass each other" {
@@ -137,18 +107,21 @@ test "damage gives the plain answers" (
     }
   }
 
-  expect_plain_answers(words, bits, padding)
+  expect_plain_heads(Code.from_words(words_of(words)), words, bits, padding)
 }
 
 test "any one flipped bit, and any cut, gives the plain answers" {
   words = ladder()
+  code = Code.from_words(words_of(words))
   bits = words.join("")
   for at in 0..bits.size {
     flipped = if bits[at] == '0' { "1" } else { "0" }
-    expect_plain_answers(words, "{bits[..at]}{flipped}{bits[at + 1..]}", 0x55)
-    expect_plain_answers(words, bits[..at], 0xff)
-    expect_plain_answers(words, bits[at..], 0x00)
+    expect_plain_heads(code, words, "{bits[..at]}{flipped}{bits[at + 1..]}", 0x55)
+    expect_plain_heads(code, words, bits[..at], 0xff)
+    expect_plain_heads(code, words, bits[at..], 0x00)
   }
 }
 
-test "a code with no words can't play any bits" { expect_plain_answers([], each("", "0", "1"), 0) }
+test "a code with no words can't play any bits" {
+  expect_plain_heads(Code.from_words(words_of([])), [], each("", "0", "1"), 0)
+}

@@ -1,43 +1,14 @@
 // A music box on tunes that were worked by hand.
 
-import crabcanon { Code, Codeword, Damage, MusicBox, Note, Sound, Sounding, Time }
-import ./plain { strip_of }
-
-pub const c4 = Note.tone(60, 2)
-pub const e4 = Note.tone(64, 1)
-pub const g4 = Note.tone(67, 3)
-
-// Its length is 7.
-pub const tune: List<Note> = [c4, e4, Note.rest(1), g4]
-
-pub const all_strikes: List<Text> = [
-  "0 lead C4:2",
-  "0 crab G4:3",
-  "2 lead E4:1",
-  "3 lead rest:1",
-  "3 crab rest:1",
-  "4 lead G4:3",
-  "4 crab E4:1",
-  "5 crab C4:2",
-]
-
-pub fn played(edit box: MusicBox, ticks: Time) -> List<Text> {
-  var strikes = List<Text>()
-  box.play(ticks, strike => strikes.push("{strike}"))
-  strikes
-}
-
-// Each voice's note, and how many of its ticks have passed.
-pub fn sounds(lead: (Note, u8), crab: (Note, u8)) -> Sounding {
-  Sounding {
-    lead: Sound { note: lead.0, ticks_passed: lead.1 },
-    crab: Sound { note: crab.0, ticks_passed: crab.1 },
-  }
+import crabcanon { Code, Damage, MusicBox, Note, Time }
+import ./helpers {
+  all_strikes, c4, damaged_bits, e4, g4, listed, long_word_code, played, short_tune, small_code,
+  sounds, strip_of,
 }
 
 test "playing a whole tune strikes both voices' notes in time" {
-  code = Code.for_tune(tune)
-  strip = code.pack(tune)
+  code = Code.for_tune(short_tune)
+  strip = code.pack(short_tune)
   var box = MusicBox(code, strip)
   expect box.time == 0 and box.sounding() == sounds((c4, 0), (g4, 0))
   expect played(edit box, 100) == all_strikes
@@ -49,7 +20,7 @@ test "a tune gets its code, packs into one byte, and plays four ticks at a time"
   notes = [c4, e4, Note.rest(1), c4]
   code = Code.for_tune(notes)
   expect code.words.keys() == notes[..3]
-  expect code.words.map((_, word) => "{word}") == ["0", "11", "101"]
+  expect listed(code) == ["0", "11", "101"]
 
   strip = code.pack(notes)
   expect strip.bytes == [0x74] and strip.bit_count == 7
@@ -62,8 +33,8 @@ test "a tune gets its code, packs into one byte, and plays four ticks at a time"
 }
 
 test "playing can be cut up, into no ticks or the most there are" {
-  code = Code.for_tune(tune)
-  strip = code.pack(tune)
+  code = Code.for_tune(short_tune)
+  strip = code.pack(short_tune)
   var box = MusicBox(code, strip)
   expect played(edit box, 3) == all_strikes[..3]
   expect played(edit box, 0).is_empty()
@@ -73,8 +44,8 @@ test "playing can be cut up, into no ticks or the most there are" {
 }
 
 test "winding moves either way, and doesn't strike a note that it lands inside" {
-  code = Code.for_tune(tune)
-  strip = code.pack(tune)
+  code = Code.for_tune(short_tune)
+  strip = code.pack(short_tune)
   var box = MusicBox(code, strip)
   box.wind(6)
   expect box.sounding() == sounds((g4, 2), (c4, 1))
@@ -121,24 +92,6 @@ test "a repeated note is struck again" {
   expect played(edit box, 2) == ["0 lead C4:1", "0 crab C4:1", "1 lead C4:1", "1 crab C4:1"]
 }
 
-// The words are 0, 11 and 101.
-pub fn small_code() -> Code {
-  Code.from_words(Map.of_pairs([
-    (c4, Codeword { bits: 0b0, size: 1 }),
-    (e4, Codeword { bits: 0b11, size: 2 }),
-    (g4, Codeword { bits: 0b101, size: 3 }),
-  ]))
-}
-
-// The words are 0, 11 and 10000000000000000001, which is too long for the lookup tables.
-pub fn long_word_code() -> Code {
-  Code.from_words(Map.of_pairs([
-    (c4, Codeword { bits: 0b0, size: 1 }),
-    (e4, Codeword { bits: 0b11, size: 2 }),
-    (g4, Codeword { bits: 0b1000_0000_0000_0000_0001, size: 20 }),
-  ]))
-}
-
 test "a box winds back into a note that has the longest word, and plays on" {
   code = long_word_code()
   strip = code.pack([c4, g4, e4, c4])
@@ -152,8 +105,7 @@ test "a box winds back into a note that has the longest word, and plays on" {
   expect box.is_finished() and box.time == 8
 }
 
-pub const damaged_bits = "0111001010"
-pub const damage = Damage { voice: :lead, time: 3, position: 3 }
+const damage = Damage { voice: :lead, time: 3, position: 3 }
 const before_damage: List<Text> = ["0 lead C4:2", "0 crab C4:2", "2 lead E4:1", "2 crab G4:3"]
 
 test "playing past damage gives every strike before it, and stops there" {

@@ -1,5 +1,6 @@
 import crabcanon { Code, Strip, UnknownNote, WrongSize }
-import ./plain { SampleWord, note, strip_of, two_way_words, words_of }
+import ./helpers { SampleWord, strip_of, two_way_words, words_of }
+import ./plain { note }
 
 test "the format, worked by hand" {
   code = Code.from_words(words_of(["0", "11", "101"]))
@@ -19,7 +20,7 @@ test "a strip is its notes' words, one after another" (samples: List<SampleWord>
   numbers = picks.map(pick => Int(pick) % words.size)
   strip = Code.from_words(words_of(words)).pack(numbers.map(number => note(number)))
   expected = strip_of(numbers.map(number => words[number]).join(""))
-  expect strip.bytes == expected.bytes and strip.bit_count == expected.bit_count
+  expect strip == expected
 }
 
 test "the first note that has no word is reported" {

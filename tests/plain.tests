@@ -1,23 +1,12 @@
 // A slow and obvious version of the package for the tests to compare with. Bits are written out as
 // text, such as "1001".
 
-import crabcanon { Codeword, Note, Strip }
+import crabcanon { Note }
 
 // The tests' notes are numbered from 0.
 pub fn note(number: Int) -> Note {
   ticks = u8(number / 129 + 1)
   if number % 129 == 128 { Note.rest(ticks) } else { Note.tone(u8(number % 129), ticks) }
-}
-
-// Gives the first word to note 0, the second to note 1, and so on.
-pub fn words_of(words: [Text]) -> Map<Note, Codeword> {
-  var map = Map<Note, Codeword>()
-  for number, word in words {
-    bits = word.parse_digits(2) else panic("a word is written in binary")
-    map[note(number)] = Codeword { bits: u32(bits), size: u8(word.size) }
-  }
-
-  map
 }
 
 pub fn is_two_way(words: [Text]) -> Bool {
@@ -30,39 +19,10 @@ pub fn is_two_way(words: [Text]) -> Bool {
   true
 }
 
-// Generated words are made from these. Short ones clash often, and long ones seldom.
-pub type SampleWord = List<Bool> where 1 <= it.size <= 20
-
-pub fn text_of(bits: [Bool]) -> Text {
-  bits.map(bit => Text(if bit { "1" } else { "0" })).join("")
-}
-
-// Keeps each sample that doesn't clash with one that was kept before it.
-pub fn two_way_words(samples: [SampleWord]) -> List<Text> {
-  var words = List<Text>()
-  for sample in samples {
-    words.push(text_of(sample))
-    if not is_two_way(words) { _ = words.pop() }
-  }
-
-  words
-}
-
-// The rest of the last byte is taken from `padding`.
-pub fn strip_of(bits: Str, padding: u8 = 0) -> Strip {
-  var bytes = List.filled((bits.size + 7) / 8, padding)
-  for at, bit in bits.bytes {
-    mask = u8(0x80) >> (at % 8)
-    if bit == '1' { bytes[at / 8] |= mask } else { bytes[at / 8] &= ~mask }
-  }
-
-  Strip.from_bytes(bytes, bits.size)
-}
-
 // The notes that a head plays, and the position at which it then reports an error, if it does.
 pub data Playing { notes: List<Note>, stuck_at: Int? = none }
 
-pub fn play_forward(words: [Text], bits: Str) -> Playing {
+pub fn read_forward(words: [Text], bits: Str) -> Playing {
   var notes = List<Note>(), at = 0
   while at < bits.size {
     number = words.find_where(word => bits[at..].starts_with(word))
@@ -74,7 +34,7 @@ pub fn play_forward(words: [Text], bits: Str) -> Playing {
   Playing { notes }
 }
 
-pub fn play_backward(words: [Text], bits: Str) -> Playing {
+pub fn read_backward(words: [Text], bits: Str) -> Playing {
   var notes = List<Note>(), at = bits.size
   while at > 0 {
     number = words.find_where(word => bits[..at].ends_with(word))

@@ -1,7 +1,8 @@
 // Compares a music box with a slow and obvious one, which writes out every tick of each voice.
 
 import crabcanon { Code, Codeword, Damage, MusicBox, Note, Sound, Sounding, Strike, Time, Voice }
-import ./plain { Playing, SampleWord, strip_of, text_of, two_way_words, words_of }
+import ./helpers { SampleWord, strip_of, text_of, two_way_words, words_of }
+import ./plain { Playing }
 
 // What a voice sounds at each time, and the bit at which its head then fails, if it does.
 data Part { sounds: List<Sound>, stuck_at: Int? }
@@ -92,7 +93,7 @@ fn Count.ticks(self) -> Time {
 
 type Step = play(Count) | wind_to(Count) | wind_back(Count) | start_from_bookmark
 
-fn expect_plain_answers(words: [Text], lengths: [u8], bits: Str, steps: [Step]) {
+fn expect_plain_box(words: [Text], lengths: [u8], bits: Str, steps: [Step]) {
   var notes = Map<Note, Note>(), real_words = Map<Note, Codeword>()
   for numbered, word in words_of(words) {
     ticks = max(lengths.get(notes.size) else u8(notes.size % 3 + 1), 1)
@@ -104,8 +105,8 @@ fn expect_plain_answers(words: [Text], lengths: [u8], bits: Str, steps: [Step]) 
   strip = strip_of(bits, 0x55)
   var box = MusicBox(code, strip)
   var model = PlainBox {
-    lead: part_of(plain.play_forward(words, bits), notes),
-    crab: part_of(plain.play_backward(words, bits), notes),
+    lead: part_of(plain.read_forward(words, bits), notes),
+    crab: part_of(plain.read_backward(words, bits), notes),
   }
 
   expect_same(box, model)
@@ -142,13 +143,13 @@ test "a box gives the plain answers, with or without noise in its strip" (
 
   var bits = picks.map(pick => words[Int(pick) % words.size]).join("")
   if noise is some((at, extra)) { bits.insert(Int(at) % (bits.size + 1), text_of(extra)) }
-  expect_plain_answers(words, lengths, bits, steps)
+  expect_plain_box(words, lengths, bits, steps)
 }
 
 test "every strip of up to nine bits gives the plain answers, a tick at a time each way" {
   steps = List.filled(20, Step.play(:few(1))) + List.filled(20, Step.wind_back(:few(1)))
   for number in 1..1024 {
     bits = u64(number).to_radix(2, 1)
-    expect_plain_answers(["0", "11", "101"], [2, 1, 3], bits[1..], steps)
+    expect_plain_box(["0", "11", "101"], [2, 1, 3], bits[1..], steps)
   }
 }

@@ -2,9 +2,9 @@
 
 import bytes { Bytes }
 import codec
-import crabcanon { BackwardHead, Code, Codeword, ForwardHead, Note, Strip }
+import crabcanon { BackwardHead, Code, Codeword, ForwardHead, Note, Pitch, Strip }
 import json { Json }
-import ./music_box { c4, e4 }
+import ./helpers { c4, e4 }
 
 data Saved is Bytes, Json { words: Map<Note, Codeword>, bytes: List<u8>, bit_count: Size }
 
