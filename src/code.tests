@@ -1,18 +1,16 @@
-import ../tests/helpers { SampleWord, expect_plain_heads, ladder, text_of, two_way_words, words_of }
+import ../tests/helpers { SampleCode, expect_plain_heads, ladder, text_of, words_of }
 import ../tests/plain
 
 // The strips are long enough for the heads to reload their windows, far from either end.
 test "tables of any width give the plain answers" (
-  samples: List<SampleWord>,
+  sample: SampleCode,
   picks: [u8; 40],
   noise: List<Bool>,
   width: WordSize,
 ) {
-  words = two_way_words(samples)
-  if words.is_empty() { return }
-
+  words = sample.words()
   code = Code.with_width(words_of(words), width)
-  tune = picks.map(pick => words[Int(pick) % words.size]).join("")
+  tune = sample.bits(picks)
   expect_plain_heads(code, words, tune.repeat(3))
   expect_plain_heads(code, words, "{tune}{text_of(noise)}{tune}")
 }

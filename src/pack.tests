@@ -1,22 +1,19 @@
-import ../tests/helpers { SampleWord, ladder, strip_of, two_way_words, words_of }
+import ../tests/helpers { SampleCode, ladder, strip_of, words_of }
 import ../tests/plain { note }
 
 // Pieces of a few notes make many joins, and more than one batch.
 type PieceSize = Int where 1 <= it <= 12
 
 test "every way of packing writes the words one after another" (
-  samples: List<SampleWord>,
+  sample: SampleCode,
   picks: List<u8>,
   piece_size: PieceSize,
 ) {
-  words = two_way_words(samples)
-  if words.is_empty() { return }
-
-  numbers = picks.repeat(5).map(pick => Int(pick) % words.size)
-  tune = numbers.map(number => note(number))
-  expected = strip_of(numbers.map(number => words[number]).join(""))
-  table = Table(words_of(words))
-  expect pack_by_map(words_of(words), tune) == expected
+  words = words_of(sample.words())
+  tune = sample.tune(picks.repeat(5))
+  expected = strip_of(sample.bits(picks.repeat(5)))
+  table = Table(words)
+  expect pack_by_map(words, tune) == expected
   expect table.pack(tune, 0) == expected
   expect table.pack_in_pieces(tune, piece_size) == expected
 }

@@ -6,8 +6,8 @@ import crabcanon {
 }
 import json
 import ./helpers {
-  SampleWord, c4, e4, g4, listed, long_word_code, played, small_code, strip_of, two_way_words,
-  words_of,
+  SampleCode, SampleWord, c4, e4, g4, listed, long_word_code, played, small_code, strip_of,
+  two_way_words, words_of,
 }
 import ./plain { note }
 
@@ -163,15 +163,12 @@ test "added words are those that a plain search finds" (samples: List<TinyWord>)
 }
 
 test "an old strip and its bookmarks play the same in the new code" (
-  samples: List<SampleWord>,
+  sample: SampleCode,
   picks: List<u8>,
   time: u8,
 ) {
-  words = two_way_words(samples)
-  if words.is_empty() { return }
-
-  tune = picks.map(pick => note(Int(pick) % words.size))
-  old_code = Code.from_words(words_of(words))
+  tune = sample.tune(picks)
+  old_code = sample.code()
   strip = old_code.pack(tune)
   code = old_code.with_note(Note.rest(255)) catch _ { return }
   expect ForwardHead(code, strip).list() == tune

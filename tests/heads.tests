@@ -1,16 +1,13 @@
 import crabcanon { BackwardHead, Code, ForwardHead, NoCodeword }
 import ./helpers {
-  SampleWord, expect_plain_heads, heard_backward, heard_forward, ladder, strip_of, text_of,
-  two_way_words, words_of,
+  SampleCode, expect_plain_heads, heard_backward, heard_forward, ladder, strip_of, text_of,
+  words_of,
 }
 import ./plain { Playing, note }
 
-test "both heads play the notes that were packed" (samples: List<SampleWord>, picks: List<u8>) {
-  words = two_way_words(samples)
-  if words.is_empty() { return }
-
-  code = Code.from_words(words_of(words))
-  tune = picks.map(pick => note(Int(pick) % words.size))
+test "both heads play the notes that were packed" (sample: SampleCode, picks: List<u8>) {
+  code = sample.code()
+  tune = sample.tune(picks)
   strip = code.pack(tune)
   expect ForwardHead(code, strip).list() == tune
   expect BackwardHead(code, strip).list() == tune.reversed()
@@ -89,14 +86,8 @@ test "a head stays where it is after an error, and at the end" {
 // A cut word ends early, and a headless one starts late.
 type Piece = word(u8) | cut(u8, u8) | headless(u8, u8) | noise(List<Bool>)
 
-test "damage gives the plain answers" (
-  samples: List<SampleWord>,
-  pieces: List<Piece>,
-  padding: u8,
-) {
-  words = two_way_words(samples)
-  if words.is_empty() { return }
-
+test "damage gives the plain answers" (sample: SampleCode, pieces: List<Piece>, padding: u8) {
+  words = sample.words()
   var bits = ""
   for piece in pieces {
     match piece {
@@ -107,7 +98,7 @@ test "damage gives the plain answers" (
     }
   }
 
-  expect_plain_heads(Code.from_words(words_of(words)), words, bits, padding)
+  expect_plain_heads(sample.code(), words, bits, padding)
 }
 
 test "any one flipped bit, and any cut, gives the plain answers" {

@@ -100,6 +100,25 @@ pub fn two_way_words(samples: [SampleWord]) -> List<Text> {
   words
 }
 
+// The words for a generated code. It always has one, since the first sample can't clash.
+pub data SampleCode { samples: List<SampleWord> } where samples.size >= 1
+
+pub fn SampleCode.words(self) -> List<Text> { two_way_words(@samples) }
+
+pub fn SampleCode.code(self) -> Code { Code.from_words(words_of(@words())) }
+
+// A tune with one of the code's notes for each pick.
+pub fn SampleCode.tune(self, picks: [u8]) -> List<Note> {
+  note_count = @words().size
+  picks.map(pick => note(Int(pick) % note_count))
+}
+
+// The words of that tune, one after another.
+pub fn SampleCode.bits(self, picks: [u8]) -> Text {
+  words = @words()
+  picks.map(pick => words[Int(pick) % words.size]).join("")
+}
+
 // ## Heads and boxes
 
 pub fn heard_forward(code: Code, strip: Strip) -> Playing {

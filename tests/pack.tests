@@ -1,5 +1,5 @@
 import crabcanon { Code, Strip, UnknownNote, WrongSize }
-import ./helpers { SampleWord, strip_of, two_way_words, words_of }
+import ./helpers { SampleCode, strip_of, words_of }
 import ./plain { note }
 
 test "the format, worked by hand" {
@@ -13,14 +13,8 @@ test "an empty tune takes no bytes" {
   expect strip.bytes.is_empty() and strip.bit_count == 0
 }
 
-test "a strip is its notes' words, one after another" (samples: List<SampleWord>, picks: List<u8>) {
-  words = two_way_words(samples)
-  if words.is_empty() { return }
-
-  numbers = picks.map(pick => Int(pick) % words.size)
-  strip = Code.from_words(words_of(words)).pack(numbers.map(number => note(number)))
-  expected = strip_of(numbers.map(number => words[number]).join(""))
-  expect strip == expected
+test "a strip is its notes' words, one after another" (sample: SampleCode, picks: List<u8>) {
+  expect sample.code().pack(sample.tune(picks)) == strip_of(sample.bits(picks))
 }
 
 test "the first note that has no word is reported" {

@@ -1,7 +1,7 @@
 // Compares a music box with a slow and obvious one, which writes out every tick of each voice.
 
 import crabcanon { Code, Codeword, Damage, MusicBox, Note, Sound, Sounding, Strike, Time, Voice }
-import ./helpers { SampleWord, strip_of, text_of, two_way_words, words_of }
+import ./helpers { SampleCode, SampleWord, strip_of, text_of, words_of }
 import ./plain { Playing }
 
 // What a voice sounds at each time, and the bit at which its head then fails, if it does.
@@ -128,8 +128,9 @@ fn expect_plain_box(words: [Text], lengths: [u8], bits: Str, steps: [Step]) {
   expect_same(box, model)
 }
 
-// Each word needs a pitch of its own.
-type Samples = List<SampleWord> where it.size <= 128
+// Each word needs a pitch of its own. The limit is on a list, because a SampleCode with a `where`
+// added is generated with far fewer words.
+type Samples = List<SampleWord> where 1 <= it.size <= 128
 
 test "a box gives the plain answers, with or without noise in its strip" (
   samples: Samples,
@@ -138,12 +139,10 @@ test "a box gives the plain answers, with or without noise in its strip" (
   noise: (u8, List<Bool>)?,
   steps: List<Step>,
 ) {
-  words = two_way_words(samples)
-  if words.is_empty() { return }
-
-  var bits = picks.map(pick => words[Int(pick) % words.size]).join("")
+  sample = SampleCode { samples }
+  var bits = sample.bits(picks)
   if noise is some((at, extra)) { bits.insert(Int(at) % (bits.size + 1), text_of(extra)) }
-  expect_plain_box(words, lengths, bits, steps)
+  expect_plain_box(sample.words(), lengths, bits, steps)
 }
 
 test "every strip of up to nine bits gives the plain answers, a tick at a time each way" {
