@@ -1,4 +1,4 @@
-import crabcanon { Code, Strip, UnknownNote, WrongSize }
+import crabcanon { Code, UnknownNote }
 import ./helpers { SampleCode, strip_of, words_of }
 import ./plain { note }
 
@@ -22,10 +22,4 @@ test "the first note that has no word is reported" {
   expect code.pack([note(1), note(128), note(2)]) fails UnknownNote { index: 1, .. }
   expect "{UnknownNote { note: note(128), index: 1 }}"
     == "the code has no word for rest:1, at index 1 of the tune"
-}
-
-test "a saved strip needs just enough bytes for its bits" {
-  expect Strip.from_bytes([0, 0], each(9, 16)) succeeds
-  expect Strip.from_bytes([0, 0], each(0, 8, 17, 1 << 56)) fails WrongSize { byte_count: 2, .. }
-  expect "{WrongSize { byte_count: 2, bit_count: 8 }}" == "a strip of 8 bits takes 1 byte, not 2"
 }

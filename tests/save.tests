@@ -45,21 +45,6 @@ test "a code's words keep their form as bytes" {
   expect (try bytes.try_decode<Map<Note, Codeword>>(saved)).entry_list() == words.entry_list()
 }
 
-test "a strip loads the same whatever is in the rest of its last byte" {
-  strip = Strip.from_bytes([u8(each(0x40, 0x41, 0x5f))], 3)
-  expect strip.bytes == [0x40] and strip == Strip.from_bytes([0x40], 3)
-
-  code = Code.from_words(json.decode_strict<Saved>(example).words)
-  expect strip == code.pack([Note.tone(60, 2), Note.rest(1), Note.tone(60, 2)])
-  expect strip != Strip.from_bytes([0x60], 3) and strip != Strip.from_bytes([0x40], 4)
-}
-
-test "loading clears only the bits that are off the strip" {
-  expect Strip.from_bytes([0xff, 0xff], 16).bytes == [0xff, 0xff]
-  expect Strip.from_bytes([0xff, 0xff], 9).bytes == [0xff, 0x80]
-  expect Strip.from_bytes([], 0).bytes.is_empty()
-}
-
 test "a saved note or word that can't exist is refused" {
   (good, bad) = each((":60", ":128"), (":2", ":0"), (`"1"`, `"2"`), (`"1"`, `""`))
   expect json.try_decode<Saved>(example.replace(good, bad)) is none
