@@ -4,7 +4,7 @@ part proofs/count
 
 import parallel
 import sorted/numbers
-import ./note { Note, is_order, note_orders, note_slots }
+import ./note { Note, is_order, note_cells, note_columns, note_orders }
 
 pub data Tally { note: Note, count: Size }
 
@@ -162,35 +162,35 @@ fn add_tallies(
 simd fn count_by_table(tune: [Note]) -> List<Tally> {
   claim are_tallies(result, tune)
 
-  var counts = List.filled(note_slots, 0)
+  var counts = List.filled(note_cells, 0)
   whole = tune.size - tune.size % 4
   for at in 0..whole by 4 {
     tune.prefetch(at + 512)
     for k in 0..4 {
-      invariant are_slot_counts(counts, tune[..at + k])
+      invariant are_cell_counts(counts, tune[..at + k])
 
       proof one_more_note(counts, tune, at + k)
-      counts[tune[at + k].slot()] += 1
+      counts[tune[at + k].cell()] += 1
     }
   }
 
   for _done, note in tune[whole..] {
-    invariant are_slot_counts(counts, tune[..whole + _done])
+    invariant are_cell_counts(counts, tune[..whole + _done])
 
-    counts[note.slot()] += 1
+    counts[note.cell()] += 1
   }
 
   var tallies = List<Tally>()
-  for slot, count in counts {
+  for cell, count in counts {
     invariant every tally in tallies {
-      tally.note.slot() < slot and tally.count > 0 and tally.count == tune.count_of(tally.note)
+      tally.note.cell() < cell and tally.count > 0 and tally.count == tune.count_of(tally.note)
     }
 
     invariant every note in tune {
-      note.slot() >= slot or any tally in tallies { tally.note == note }
+      note.cell() >= cell or any tally in tallies { tally.note == note }
     }
 
-    if count > 0 { tallies.push(Tally { note: Note.of_slot(slot), count }) }
+    if count > 0 { tallies.push(Tally { note: Note.of_cell(cell), count }) }
   }
 
   tallies

@@ -8,7 +8,7 @@ part proofs/pack
 
 import parallel
 import ./codeword { Codeword, max_word_size }
-import ./note { Note }
+import ./note { Note, note_columns }
 import ./strip { Strip, Writer, highest_bits, max_run_size }
 
 // The code has no word for the note at this index of the tune.
@@ -107,13 +107,14 @@ type Table {
   entries: List<u64>,
   row_starts: [u16; 256],
   longest: u8,
-} where every start in row_starts { start + row_size <= entries.size }
+} where every start in row_starts { start + note_columns <= entries.size }
   claim every note: Note {
     @entries.get(place_of(@row_starts, note)) == entry_for(@words.get(note))
   }
   claim every _, word in @words { word.size <= @longest }
   claim @longest <= max_word_size
 
+// Where the claims expect a note's entry. It's written out apart from `entry_index`, to check it.
 spec fn place_of(row_starts: [u16; 256], note: Note) -> Int {
   Int(row_starts[note.ticks]) + (note.pitch else 128)
 }
@@ -122,8 +123,9 @@ spec fn entry_for(known: Codeword?) -> u64 {
   if known is some(word) { leading(word) | word.size } else { missing }
 }
 
-// Each pitch has a column, and so do rests.
-const row_size = 129
+inline fn entry_index(row_starts: [u16; 256], note: Note) -> Int {
+  Int(row_starts[note.ticks]) + note.column()
+}
 
 // The entry for a note that has no word. As a size, it's more than a writer can take.
 const missing: u64 = 63
@@ -131,10 +133,11 @@ const missing: u64 = 63
 fn Table.new(words: Map<Note, Codeword>) -> Table {
   claim identical(result.words, words)
 
-  var row_starts = [u16(0); 256], size = row_size, longest = u8(0)
+  var row_starts = [u16(0); 256], size = note_columns, longest = u8(0)
   for note, word in words {
     invariant longest <= max_word_size and are_rows(row_starts, size)
-    invariant size == row_size * (1 + row_starts.count(start => start != 0)) and row_starts[0] == 0
+    invariant size == note_columns * (1 + row_starts.count(start => start != 0))
+      and row_starts[0] == 0
     invariant every done, its_word in words {
       _rest.has(done) or (its_word.size <= longest and row_starts[done.ticks] != 0)
     }
@@ -142,7 +145,7 @@ fn Table.new(words: Map<Note, Codeword>) -> Table {
     longest = max(longest, word.size)
     if row_starts[note.ticks] == 0 {
       row_starts[note.ticks] = u16(size)
-      size += row_size
+      size += note_columns
     }
   }
 
@@ -157,7 +160,7 @@ fn Table.new(words: Map<Note, Codeword>) -> Table {
       other == note or place_of(row_starts, other) != place_of(row_starts, note)
     }
 
-    entries[Int(row_starts[note.ticks]) + (note.pitch else 128)] = leading(word) | word.size
+    entries[entry_index(row_starts, note)] = leading(word) | word.size
   }
 
   Table { words: proof_only(words), entries, row_starts, longest }
@@ -166,7 +169,7 @@ fn Table.new(words: Map<Note, Codeword>) -> Table {
 inline fn Table.entry(self, note: Note) -> u64 {
   claim result == entry_for(@words.get(note))
 
-  @entries[Int(@row_starts[note.ticks]) + (note.pitch else 128)]
+  @entries[entry_index(@row_starts, note)]
 }
 
 // While one batch of pieces is being packed, the batch before it is joined to the strip.

@@ -85,18 +85,18 @@ spec fn are_counts(counts: Map<Note, Int>, notes: [Note]) -> Bool {
   }
 }
 
-spec fn are_slot_counts(counts: [Int], notes: [Note]) -> Bool {
+spec fn are_cell_counts(counts: [Int], notes: [Note]) -> Bool {
   opaque
 
-  counts.size == note_slots
-    and (every slot in 0..129 { counts[slot] == 0 })
-    and every note: Note { counts[note.slot()] == notes.count_of(note) }
+  counts.size == note_cells
+    and (every cell in 0..note_columns { counts[cell] == 0 })
+    and every note: Note { counts[note.cell()] == notes.count_of(note) }
 }
 
 proof fn one_more_note(counts: [Int], tune: [Note], at: Int) {
-  require 0 <= at < tune.size, are_slot_counts(counts, tune[..at])
+  require 0 <= at < tune.size, are_cell_counts(counts, tune[..at])
 
-  spec slot = tune[at].slot()
-  claim counts.size == note_slots and 0 <= counts[slot] <= at
-  claim are_slot_counts(counts.with_item_at(slot, counts[slot] + 1), tune[..at + 1])
+  spec cell = tune[at].cell()
+  claim counts.size == note_cells and 0 <= counts[cell] <= at
+  claim are_cell_counts(counts.with_item_at(cell, counts[cell] + 1), tune[..at + 1])
 }

@@ -15,12 +15,12 @@ proof fn spelled_size(words: Map<Note, Codeword>, notes: [Note], longest: u8) {
 
 // The rows that have been given out lie apart from each other, in a table of this size.
 spec fn are_rows(row_starts: [u16; 256], size: Int) -> Bool {
-  size >= row_size and every ticks in 0..256 {
-    row_starts[ticks] + row_size <= size and every other in 0..256 {
+  size >= note_columns and every ticks in 0..256 {
+    row_starts[ticks] + note_columns <= size and every other in 0..256 {
       other == ticks
         or row_starts[ticks] == 0
-        or row_starts[ticks] + row_size <= row_starts[other]
-        or row_starts[other] + row_size <= row_starts[ticks]
+        or row_starts[ticks] + note_columns <= row_starts[other]
+        or row_starts[other] + note_columns <= row_starts[ticks]
     }
   }
 }
