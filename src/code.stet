@@ -4,7 +4,7 @@ import ./added_word { is_best_for_rarest, suits_rarest, word_for_rarest }
 import ./choose { choose_words }
 import ./clash { Clash, find_clash }
 import ./codeword { Codeword, WordSize, is_two_way, max_word_size }
-import ./count { Tally, max_tune_size, rank_notes }
+import ./count { Tally, max_tune_size, rank_counts, rank_notes }
 import ./lookup { Lookup, Plays, best_width }
 import ./note { Note, note_orders }
 import ./pack { UnknownNote, has_words_for, is_first_unknown, is_packed }
@@ -43,9 +43,7 @@ pub fn Code.from_counts(counts: Map<Note, Size>) -> Code {
   claim never panics
   claim terminates
 
-  var ranked = counts.entry_list()
-  ranked.sort_by(entry => (-entry.value, entry.key.order()))
-  Code.from_ranked(ranked.map(entry => Tally { note: entry.key, count: entry.value }))
+  Code.from_ranked(rank_counts(counts))
 }
 
 // The commonest note has to be first.

@@ -1,4 +1,4 @@
-// Counts the notes in a tune, and ranks them.
+// Counts the notes in a tune, and ranks them, which puts them in line for their words.
 
 part proofs/count
 
@@ -8,7 +8,7 @@ import ./note { Note, is_order, note_cells, note_columns, note_orders }
 
 pub data Tally { note: Note, count: Size }
 
-// No more notes than this can be ranked by one Int each. They would fill 400 terabytes.
+// No more notes than this can have a `sort_key`. They would fill 400 terabytes.
 pub const max_tune_size = (1 << 47) - 1
 
 // Clearing a table and reading it back takes about as long as sorting this many notes.
@@ -38,41 +38,52 @@ pub spec fn is_ranked(tallies: [Tally]) -> Bool {
   }
 }
 
+// Ranks counts that a caller gave. They can be too large for the `sort_key` that `rank_notes` uses,
+// so this compares pairs. Both claim `is_ranked`, which holds them to the same order.
+pub fn rank_counts(counts: Map<Note, Size>) -> List<Tally> {
+  claim is_ranked(result)
+
+  var entries = counts.entry_list()
+  entries.sort_by(entry => (-entry.value, entry.key.order()))
+  entries.map(entry => Tally { note: entry.key, count: entry.value })
+}
+
+// Counts a tune's notes, and ranks them as `rank_counts` does, but faster.
 pub fn rank_notes(tune: [Note]) -> List<Tally> {
   require tune.size <= max_tune_size
   claim never panics
   claim are_tallies(result, tune) and is_ranked(result)
 
-  var ranks = if tune.size < notes_worth_a_table {
+  var keys = if tune.size < notes_worth_a_table {
     count_by_sorting(tune)
   } else {
     count_in_parts(tune, (tune.size / notes_worth_a_part).clamp(1, most_parts))
   }
 
-  numbers.sort_ints(edit ranks)
-  prove are_ranks(ranks, tune)
-  prove every i in 0..ranks.size {
-    every j in 0..i { ranks[j] < ranks[i] }
+  numbers.sort_ints(edit keys)
+  prove are_keys(keys, tune)
+  prove every i in 0..keys.size {
+    every j in 0..i { keys[j] < keys[i] }
   }
 
-  prove every rank in ranks { rank < 0 and is_order(rank.floor_mod(note_orders)) }
-  tallies = ranks.map(rank => tally_of(rank))
-  proof ranks_give_tallies(ranks, tallies, tune)
+  prove every key in keys { key < 0 and is_order(key.floor_mod(note_orders)) }
+  tallies = keys.map(key => tally_of(key))
+  proof keys_give_tallies(keys, tallies, tune)
   tallies
 }
 
-// A tally as one number, which is lower for a note that ranks earlier.
-inline fn rank_of(order: Int, count: Int) -> Int { order - count * note_orders }
+// A tally as one number to sort by, which is lower for a note that ranks earlier.
+inline fn sort_key(order: Int, count: Int) -> Int { order - count * note_orders }
 
-inline fn tally_of(rank: Int) -> Tally {
-  require rank < 0 and is_order(rank.floor_mod(note_orders))
-  claim rank == result.note.order() - result.count * note_orders
+inline fn tally_of(key: Int) -> Tally {
+  require key < 0 and is_order(key.floor_mod(note_orders))
+  claim key == result.note.order() - result.count * note_orders
 
-  Tally { note: Note.of_order(rank.floor_mod(note_orders)), count: -rank.floor_div(note_orders) }
+  Tally { note: Note.of_order(key.floor_mod(note_orders)), count: -key.floor_div(note_orders) }
 }
 
 fn count_by_sorting(tune: [Note]) -> List<Int> {
-  claim are_ranks(result, tune)
+  claim are_keys(result, tune)
 
   var orders = tune.map(note => u32(note.order()))
   spec unsorted = orders
@@ -81,41 +92,41 @@ fn count_by_sorting(tune: [Note]) -> List<Int> {
     every j in 0..i { orders[j] <= orders[i] }
   }
 
-  // Each note overwrites the rank of the one before it if they're the same, which takes no branch.
-  var ranks = List.filled(orders.size, 0), found = 0, count = 0, previous = -1
+  // Each note overwrites the key of the one before it if they're the same, which takes no branch.
+  var keys = List.filled(orders.size, 0), found = 0, count = 0, previous = -1
   for _done, order in orders {
-    invariant ranks.size == orders.size and 0 <= found <= _done and 0 <= count <= _done
+    invariant keys.size == orders.size and 0 <= found <= _done and 0 <= count <= _done
     invariant if _done == 0 {
       previous == -1
     } else {
       previous == orders[_done - 1]
         and found > 0
         and count == orders[.._done].count_of(orders[_done - 1])
-        and ranks[found - 1] == previous - count * note_orders
+        and keys[found - 1] == previous - count * note_orders
     }
 
-    invariant are_ranks_of_orders(ranks[..found], orders[.._done])
+    invariant are_keys_of_orders(keys[..found], orders[.._done])
 
     is_new = order != previous
     found += Int(is_new)
     count = count * Int(not is_new) + 1
     prove count == orders[.._done + 1].count_of(order)
-    spec before = ranks[..found - Int(is_new)]
-    ranks[found - 1] = rank_of(order, count)
-    proof one_more_order(before, ranks[..found], orders[.._done], order)
+    spec before = keys[..found - Int(is_new)]
+    keys[found - 1] = sort_key(order, count)
+    proof one_more_order(before, keys[..found], orders[.._done], order)
     prove orders[.._done + 1] == orders[.._done] + [order]
     previous = order
   }
 
-  ranks.truncate(found)
-  proof orders_stand_for_notes(ranks, orders, tune)
-  ranks
+  keys.truncate(found)
+  proof orders_stand_for_notes(keys, orders, tune)
+  keys
 }
 
 fn count_in_parts(tune: [Note], parts: Size) -> List<Int> {
   require 0 < parts <= most_parts, tune.size <= max_tune_size
   claim never panics
-  claim are_ranks(result, tune)
+  claim are_keys(result, tune)
 
   part_tallies = parallel.filled_by(parts, part => {
     count_by_table(tune[tune.size * part / parts..tune.size * (part + 1) / parts])
@@ -133,7 +144,7 @@ fn count_in_parts(tune: [Note], parts: Size) -> List<Int> {
   }
 
   prove are_counts(counts, tune)
-  counts.map((note, count) => rank_of(note.order(), count))
+  counts.map((note, count) => sort_key(note.order(), count))
 }
 
 fn add_tallies(

@@ -6,7 +6,7 @@ fn plain_ranking(tune: [Note]) -> List<Tally> {
     .sorted_by(tally => (-tally.count, tally.note.pitch else 128, tally.note.ticks))
 }
 
-fn tallies(ranks: [Int]) -> List<Tally> { ranks.sorted().map(rank => tally_of(rank)) }
+fn tallies(keys: [Int]) -> List<Tally> { keys.sorted().map(key => tally_of(key)) }
 
 type Parts = Int where 1 <= it <= 5
 
@@ -19,6 +19,7 @@ test "every way of counting gives the plain ranking" (
   tune = notes + repeats
   expected = plain_ranking(tune)
   expect rank_notes(tune) == expected
+  expect rank_counts(Map.of(expected.reversed(), tally => (tally.note, tally.count))) == expected
   expect tallies(count_by_sorting(tune)) == expected
   expect tallies(count_in_parts(tune, parts)) == expected
 }

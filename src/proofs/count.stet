@@ -2,72 +2,70 @@
 
 part of count
 
-// What `rank_of` gives for this note of the tune.
-spec fn rank_in(tune: [Note], note: Note) -> Int {
-  note.order() - tune.count_of(note) * note_orders
-}
+// What `sort_key` gives for this note of the tune.
+spec fn key_in(tune: [Note], note: Note) -> Int { note.order() - tune.count_of(note) * note_orders }
 
-// Whether there's one rank for each of the tune's notes, in any order.
-spec fn are_ranks(ranks: [Int], tune: [Note]) -> Bool {
-  ranks.all_distinct(rank => rank)
-    and (every rank in ranks {
-      any note in tune { rank == rank_in(tune, note) }
+// Whether there's one key for each of the tune's notes, in any order.
+spec fn are_keys(keys: [Int], tune: [Note]) -> Bool {
+  keys.all_distinct(key => key)
+    and (every key in keys {
+      any note in tune { key == key_in(tune, note) }
     })
-    and every note in tune { ranks.has(rank_in(tune, note)) }
+    and every note in tune { keys.has(key_in(tune, note)) }
 }
 
-proof fn ranks_give_tallies(ranks: [Int], tallies: [Tally], tune: [Note]) {
-  require are_ranks(ranks, tune), tallies.size == ranks.size
-  require every i in 0..ranks.size {
-    every j in 0..i { ranks[j] < ranks[i] }
+proof fn keys_give_tallies(keys: [Int], tallies: [Tally], tune: [Note]) {
+  require are_keys(keys, tune), tallies.size == keys.size
+  require every i in 0..keys.size {
+    every j in 0..i { keys[j] < keys[i] }
   }
 
-  require every i, tally in tallies { ranks[i] == tally.note.order() - tally.count * note_orders }
+  require every i, tally in tallies { keys[i] == tally.note.order() - tally.count * note_orders }
   claim are_tallies(tallies, tune)
   claim is_ranked(tallies)
 }
 
-// The same as `are_ranks`, for notes that are given by their orders, and with the ranks in that
+// The same as `are_keys`, for notes that are given by their orders, and with the keys in that
 // order.
-spec fn are_ranks_of_orders(ranks: [Int], orders: [u32]) -> Bool {
-  (every i in 0..ranks.size {
+spec fn are_keys_of_orders(keys: [Int], orders: [u32]) -> Bool {
+  (every i in 0..keys.size {
     every j in 0..i {
-      ranks[j].floor_mod(note_orders) < ranks[i].floor_mod(note_orders)
+      keys[j].floor_mod(note_orders) < keys[i].floor_mod(note_orders)
     }
   })
-    and (every rank in ranks {
-      any order in orders { rank == order - orders.count_of(order) * note_orders }
+    and (every key in keys {
+      any order in orders { key == order - orders.count_of(order) * note_orders }
     })
     and every order in orders {
-      order < note_orders and ranks.has(order - orders.count_of(order) * note_orders)
+      order < note_orders and keys.has(order - orders.count_of(order) * note_orders)
     }
 }
 
 proof fn one_more_order(before: [Int], after: [Int], orders: [u32], next: u32) {
-  require are_ranks_of_orders(before, orders),
+  require are_keys_of_orders(before, orders),
     next < note_orders,
     every order in orders { order <= next }
 
-  spec rank = next - (orders.count_of(next) + 1) * note_orders
+  spec key = next - (orders.count_of(next) + 1) * note_orders
 
   require if orders.has(next) {
     before.size > 0
-      and before[before.size - 1] == rank + note_orders
-      and after == before[..before.size - 1] + [rank]
+      and before[before.size - 1] == key + note_orders
+      and after == before[..before.size - 1] + [key]
   } else {
-    after == before + [rank]
+    after == before + [key]
   }
 
-  claim are_ranks_of_orders(after, orders + [next])
+  claim are_keys_of_orders(after, orders + [next])
 
   spec more = orders + [next]
-  prove rank.floor_mod(note_orders) == next and rank == next - more.count_of(next) * note_orders
+  prove key.floor_mod(note_orders) == next and key == next - more.count_of(next) * note_orders
 }
 
-proof fn orders_stand_for_notes(ranks: [Int], orders: [u32], tune: [Note]) {
-  require are_ranks_of_orders(ranks, orders),
+proof fn orders_stand_for_notes(keys: [Int], orders: [u32], tune: [Note]) {
+  require are_keys_of_orders(keys, orders),
     is_permutation(orders, tune.map(note => u32(note.order())))
-  claim are_ranks(ranks, tune)
+  claim are_keys(keys, tune)
 
   prove every note in tune { orders.count_of(u32(note.order())) == tune.count_of(note) }
 }
