@@ -3,8 +3,8 @@
 // A cursor keeps a position and not a head, since it has to be able to turn back.
 
 import ./code { Code }
-import ./head { Step, step_carefully }
 import ./lookup { Direction, Found }
+import ./reading { read_word }
 import ./strip { Strip }
 import ./timeline { found_at, reaches, spot_at, stays_ahead, stays_behind, turns_back }
 
@@ -57,11 +57,8 @@ internal inline fn Cursor.at(
   claim result.place == Place { position, ticks_passed: 0 }
     and result.has_read(code, strip, direction)
 
-  step = step_carefully(code, strip, position, direction)
-  Cursor {
-    place: Place { position, ticks_passed: 0 },
-    found: step.map(it => Found { note: it.note, size: it.size }),
-  }
+  found = read_word(code, strip, position, direction)
+  Cursor { place: Place { position, ticks_passed: 0 }, found }
 }
 
 // Returns none unless the place is on the strip, and inside the note that's there.
@@ -146,14 +143,14 @@ internal inline fn Cursor.rewound(
     proof turns_back(code, strip, direction, now - cursor.place.ticks_passed)
 
     // Go to the last tick of the note before.
-    Step { note, size, .. } = try step_carefully(code, strip, cursor.place.position, back)
+    found = try read_word(code, strip, cursor.place.position, back)
     left -= Int(cursor.place.ticks_passed) + 1
     place = Place {
-      position: moved(cursor.place.position, back, size),
-      ticks_passed: note.ticks - 1,
+      position: moved(cursor.place.position, back, found.size),
+      ticks_passed: found.note.ticks - 1,
     }
 
-    cursor = Cursor { place, found: Found { note, size } }
+    cursor = Cursor { place, found }
   }
 
   proof stays_behind(code, strip, direction, time - ticks + left, left)

@@ -10,9 +10,10 @@
 part proofs/head
 
 import ./code { Code }
-import ./codeword { Codeword, WordSize, begins_or_ends, max_word_size }
-import ./lookup { Direction, Found, is_nearest, most_words_per_window }
+import ./codeword { WordSize, max_word_size }
+import ./lookup { most_words_per_window }
 import ./note { Note }
+import ./reading { one_word_nearest, read_word_in, words_after, words_before }
 import ./strip { Strip, window_size }
 
 const max_credit = most_words_per_window * max_word_size
@@ -105,10 +106,12 @@ pub ForwardHead is Iterator {
       if size > lookup.width or @position > @strip.bit_count - max_credit {
         if @position == @strip.bit_count { return none }
 
-        step = step_carefully(@code, @strip, @position, :forward)
+        window = @strip.window_after(@position)
+        found = read_word_in(window, @code, @strip, @position, :forward)
           else fail NoCodeword { position: @position }
-        (@position, @window, @credit) = (@position + step.size, step.window, 0)
-        return step.note
+        proof shift_after(@strip, @position, window, window_size, found.size)
+        (@position, @window, @credit) = (@position + found.size, window <<% found.size, 0)
+        return found.note
       }
 
       window = @strip.window_after(@position)
@@ -196,10 +199,12 @@ pub BackwardHead is Iterator {
       if size > lookup.width or @position < max_credit {
         if @position == 0 { return none }
 
-        step = step_carefully(@code, @strip, @position, :backward)
+        window = @strip.window_before(@position)
+        found = read_word_in(window, @code, @strip, @position, :backward)
           else fail NoCodeword { position: @position }
-        (@position, @window, @credit) = (@position - step.size, step.window, 0)
-        return step.note
+        proof shift_before(@strip, @position, window, window_size, found.size)
+        (@position, @window, @credit) = (@position - found.size, window >> found.size, 0)
+        return found.note
       }
 
       window = @strip.window_before(@position)
@@ -209,76 +214,5 @@ pub BackwardHead is Iterator {
     proof shift_before(@strip, @position, window, bits_left(credit, lookup.width), size)
     (@position, @window, @credit) = (@position - size, window >> size, credit - max_word_size)
     lookup.note_at(window, size, :backward)
-  }
-}
-
-// Whether the word is what a head at this position comes to next.
-internal spec fn is_next(
-  word: Codeword,
-  strip: Strip,
-  position: Int,
-  direction: Direction,
-) -> Bool {
-  strip.spells(word, if direction is :forward { position } else { position - word.size })
-}
-
-// A word that was read, and the window that's left after it.
-internal data Step { note: Note, size: WordSize, window: u64 }
-
-// Reads a word of any size, at any distance from the ends. Returns none if the bits form no word.
-// It's inlined so that a caller's loop has `load_near_edge` in it, whose comment says why.
-internal inline fn step_carefully(
-  code: Code,
-  strip: Strip,
-  position: Size,
-  direction: Direction,
-) -> Step? {
-  require position <= strip.bit_count
-  claim if result is some(step) {
-    step.size <= if direction is :forward { strip.bit_count - position } else { position }
-  }
-
-  claim if result is some(step) {
-    code.words.get(step.note) is some(word)
-      and word.size == step.size
-      and is_next(word, strip, position, direction)
-  } else {
-    every _, word in code.words { not is_next(word, strip, position, direction) }
-  }
-
-  claim if result is some(step) {
-    if direction is :forward {
-      strip.is_after(position + step.size, step.window, max_word_size)
-    } else {
-      strip.is_before(position - step.size, step.window, max_word_size)
-    }
-  }
-
-  if direction is :forward {
-    window = strip.window_after(position)
-    proof words_after(code, strip, position, window, window_size)
-    Found { note, size } = try code.lookup.find(window, direction)
-
-    // No other word could be there, and the bits beyond this one stay in the window.
-    proof {
-      one_word_nearest(code, window, direction)
-      shift_after(strip, position, window, window_size, size)
-    }
-
-    if size > strip.bit_count - position { return none }
-    Step { note, size, window: window <<% size }
-  } else {
-    window = strip.window_before(position)
-    proof words_before(code, strip, position, window, window_size)
-    Found { note, size } = try code.lookup.find(window, direction)
-
-    // No other word could be there, and the bits beyond this one stay in the window.
-    proof {
-      one_word_nearest(code, window, direction)
-      shift_before(strip, position, window, window_size, size)
-    }
-
-    if size > position { return none }
-    Step { note, size, window: window >> size }
   }
 }

@@ -15,6 +15,7 @@ import ./strip { window_size }
 
 pub type Direction = forward | backward
 
+// A word that was read: its note, and how many bits it has.
 pub data Found { note: Note, size: WordSize }
 
 // Stands for the size of a word that's too long for the tables, or of no word at all.

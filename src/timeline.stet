@@ -4,9 +4,9 @@
 part proofs/timeline
 
 import ./code { Code }
-import ./head { is_next, one_word_next }
 import ./lookup { Direction, Found }
 import ./note { Note }
+import ./reading { is_next, one_word_next }
 import ./strip { Strip }
 
 // The note whose word a head at this position comes to next.
