@@ -9,7 +9,8 @@ part proofs/pack
 import parallel
 import ./codeword { Codeword, max_word_size }
 import ./note { Note, note_columns }
-import ./strip { Strip, Writer, highest_bits, max_run_size }
+import ./strip { Strip }
+import ./writer { Writer, highest_bits, max_run_size }
 
 // The code has no word for the note at this index of the tune.
 pub data UnknownNote { note: Note, index: Size }

@@ -36,6 +36,11 @@ pub fn Strip.from_bytes(take bytes: List<u8>, bit_count: Size) -> Strip fails Wr
   Strip { bytes, bit_count }
 }
 
+// The bit at this distance from the start of some bytes, or 0 if that's beyond them.
+internal spec fn bit_in(bytes: [u8], at: Int) -> Int {
+  if 0 <= at < 8 * bytes.size { Int((bytes[at / 8] >> (7 - at % 8)) & 1) } else { 0 }
+}
+
 // The bit at this distance from the start, or 0 if that's off the strip.
 internal spec fn Strip.bit(self, at: Int) -> Int {
   if 0 <= at < @bit_count { Int((@bytes[at / 8] >> (7 - at % 8)) & 1) } else { 0 }
@@ -114,22 +119,23 @@ inline fn Strip.load_near_edge(self, at: Int) -> u64 {
   claim @shows(8 * at, result)
 
   var bits = u64(0)
-  for k in max(-at, 0)..min(@bytes.size - at, 8) {
+  for index in max(at, 0)..min(at + 8, @bytes.size) {
     invariant every i in 0..64 {
-      Int((bits >> (63 - i)) & 1) == if i < 8 * k { @bit(8 * at + i) } else { 0 }
+      Int((bits >> (63 - i)) & 1) == if i < 8 * (index - at) { @bit(8 * at + i) } else { 0 }
     }
 
-    bits |= u64(@byte_at(at + k)) << (56 - 8 * k)
+    bits |= u64(@bytes[index]) << (56 - 8 * (index - at))
   }
 
   bits
 }
 
-// Returns a byte with zeros in place of any bits that are off the strip.
-inline fn Strip.byte_at(self, at: Int) -> u8 {
-  claim every i in 0..8 { Int((result >> (7 - i)) & 1) == @bit(8 * at + i) }
+// Makes a strip from bytes that are known to be just enough, and to end in zeros.
+internal fn Strip.of_clean_bytes(take bytes: List<u8>, bit_count: Size) -> Strip {
+  require bytes.size == (bit_count + 7) / 8
+  proved require has_clean_end(bytes, bit_count)
 
-  @bytes.get(at) else 0
+  Strip { bytes, bit_count }
 }
 
 internal fn Strip.empty() -> Strip { Strip { bytes: [], bit_count: 0 } }
@@ -164,85 +170,4 @@ inline fn straddle(first: u8, second: u8, count: u8) -> u8 {
   require count < 8
 
   u8.wrap(((u16(first) << 8) | second) >> count)
-}
-
-// This many bits fit in one 64-bit store, after those of an unfinished byte.
-pub const max_run_size = 56
-
-// Fills a strip whose greatest length is known in advance.
-pub type Writer {
-  bytes: List<u8>,
-  finished: Size = 0,  // The number of whole bytes.
-  pending: u64 = 0,    // The unfinished byte, in the highest bits.
-  pending_size: u64 = 0,
-} where pending_size < 8
-  claim @finished + 8 <= @bytes.size
-  claim @pending <<% @pending_size == 0 and @bytes[@finished] == @pending >> 56
-
-pub spec fn Writer.bit_count(self) -> Int { 8 * @finished + Int(@pending_size) }
-
-// The most bits that it can hold.
-pub spec fn Writer.room(self) -> Int { 8 * (@bytes.size - 8) + 7 }
-
-// The bits that have been written.
-pub spec fn Writer.bit_list(self) -> [Int] {
-  claim result.size == @bit_count()
-    and every at in 0..result.size { result[at] == bit_in(@bytes, at) }
-
-  range_list(0, @bit_count()).map(at => bit_in(@bytes, at))
-}
-
-spec fn bit_in(bytes: [u8], at: Int) -> Int {
-  if 0 <= at < 8 * bytes.size { Int((bytes[at / 8] >> (7 - at % 8)) & 1) } else { 0 }
-}
-
-// The first bits of a run, from its highest down.
-pub spec fn highest_bits(run: u64, count: Int) -> [Int] {
-  require 0 <= count <= 64
-  claim result.size == count and every i in 0..count { result[i] == Int((run >> (63 - i)) & 1) }
-
-  range_list(0, count).map(i => Int((run >> (63 - i)) & 1))
-}
-
-// There are eight spare bytes, so that even the last run can be written with one 64-bit store.
-pub fn Writer.new(room_in_bits: Size) -> Writer {
-  claim result.bit_list().is_empty() and result.room() >= room_in_bits
-
-  Writer { bytes: List.filled(room_in_bits / 8 + 8, u8(0)) }
-}
-
-// Adds the highest `size` bits of the run. It writes the unfinished byte again along with them,
-// which is faster than a branch on whether a byte has filled up.
-internal inline fn Writer.add(edit self, run: u64, size: u64) {
-  require size <= max_run_size
-  proved require run <<% size == 0 and @bit_count() + size <= @room()
-  claim @bit_list() == (old self).bit_list() + highest_bits(run, Int(size))
-    and @room() == (old self).room()
-
-  bits = @pending | (run >> @pending_size)
-  bit_count = @pending_size + size
-  @bytes.store_be64(@finished, bits)
-  proof stored_bits(@bytes, @finished, bits)
-  proof merged_bits(@pending, @pending_size, run, size)
-  prove every at in 0..8 * @finished { bit_in(@bytes, at) == bit_in(old @bytes, at) }
-  prove every at in 8 * @finished..(old self).bit_count() {
-    bit_in(@bytes, at) == bit_in(old @bytes, at)
-  }
-
-  prove every i in 0..Int(size) {
-    bit_in(@bytes, (old self).bit_count() + i) == Int((run >> (63 - i)) & 1)
-  }
-
-  @finished += Int(bit_count / 8)
-  @pending = bits <<% (bit_count & ~7)
-  @pending_size = bit_count % 8
-}
-
-pub fn Writer.finish(take self) -> Strip {
-  claim result.bit_list() == (old self).bit_list()
-
-  bit_count = 8 * @finished + Int(@pending_size)
-  var bytes = take @bytes
-  bytes.truncate((bit_count + 7) / 8)
-  Strip { bytes, bit_count }
 }
