@@ -1,5 +1,9 @@
 // The rules that take several calls to state. Each function here uses the package as a music box
 // would, and its claim is proved for every input. Nothing calls them, and users can't import them.
+//
+// Read each `pub` function's comment and claims, since the rest is there to prove them. They cover
+// heads, saved strips, boxes and adding notes, in that order. Many use `is_packed`, from pack.stet,
+// which says that a strip's bits are a tune's words and nothing else.
 
 part proofs/proved
 
@@ -11,24 +15,14 @@ import ./head { BackwardHead, ForwardHead, NoCodeword }
 import ./lookup { Direction }
 import ./music_box { Bookmark, MusicBox, Sounding, Time, give }
 import ./note { Note }
-import ./pack { has_words_for, spelled }
+import ./pack { has_words_for, is_packed, spelled }
 import ./strip { Strip, byte_from_bits }
 import ./timeline {
   Onset, Spot, found_at, note_at, onset_at, onsets_before, onsets_only_grow, reaches, spot_at,
   stays_ahead,
 }
 
-// Whether the strip's bits are the tune's words.
-spec fn holds(code: Code, strip: Strip, tune: [Note]) -> Bool {
-  has_words_for(code.words, tune) and strip.bit_list() == spelled(code.words, tune)
-}
-
-// Where a head is when it has this many of the tune's notes on its left.
-spec fn position_after(code: Code, tune: [Note], count: Int) -> Int {
-  require 0 <= count <= tune.size
-
-  spelled(code.words, tune[..count]).size
-}
+// ## Heads
 
 // Both heads play exactly the notes that were packed, one of them in reverse, and then stop.
 pub fn plays_what_was_packed(code: Code, tune: [Note]) -> Bool {
@@ -49,6 +43,98 @@ pub fn plays_any_tune(tune: [Note]) -> Bool {
   plays_what_was_packed(Code.for_tune(tune), tune)
 }
 
+// The heads play any strip that has a tune's bits, such as one that was saved. And wherever either
+// head has got to, new heads can carry on from there in both directions.
+pub fn carries_on(code: Code, strip: Strip, tune: [Note], played: Size, position: Size) -> Bool {
+  require played <= tune.size, position <= strip.bit_count
+  claim if is_packed(code.words, tune, strip) and position == position_after(code, tune, played) {
+    succeeds and result
+  }
+
+  plays_the_rest(ForwardHead.at(code, strip, position), tune, played)
+    and plays_the_start_in_reverse(BackwardHead.at(code, strip, position), tune, played)
+}
+
+// Where a head is when it has this many of the tune's notes on its left.
+spec fn position_after(code: Code, tune: [Note], count: Int) -> Int {
+  require 0 <= count <= tune.size
+
+  spelled(code.words, tune[..count]).size
+}
+
+// Whether the head plays the notes after the first `played`, and then stops.
+fn plays_the_rest(start: ForwardHead, tune: [Note], played: Size) -> Bool {
+  require played <= tune.size
+  spec is_ready = is_packed(start.code.words, tune, start.strip)
+    and start.position == position_after(start.code, tune, played)
+  claim if is_ready { succeeds and result }
+
+  var head = start
+  for index in played..tune.size {
+    invariant if is_ready { head.position == position_after(start.code, tune, index) }
+
+    proof word_is_in_place(start.code, start.strip, tune, index)
+    if head.next() != tune[index] { return false }
+  }
+
+  head.next() is none
+}
+
+// Whether the head plays the first `played` notes, last one first, and then stops.
+fn plays_the_start_in_reverse(start: BackwardHead, tune: [Note], played: Size) -> Bool {
+  require played <= tune.size
+  spec is_ready = is_packed(start.code.words, tune, start.strip)
+    and start.position == position_after(start.code, tune, played)
+  claim if is_ready { succeeds and result }
+
+  var head = start
+  for index in reverse 0..played {
+    invariant if is_ready { head.position == position_after(start.code, tune, index) }
+
+    proof word_is_in_place(start.code, start.strip, tune, index)
+    if head.next() != tune[index] { return false }
+  }
+
+  head.next() is none
+}
+
+// ## Heads on a damaged strip
+
+// Damage never goes unreported, unless it happens to spell another tune: if a head gets to the far
+// end of any strip at all, the strip's bits are the words of the notes that it played.
+pub fn play_forward(code: Code, strip: Strip) -> List<Note> fails NoCodeword {
+  claim if succeeds { is_packed(code.words, result, strip) }
+
+  var head = ForwardHead(code, strip), notes = List<Note>()
+  while head.next() is some(note) {
+    invariant identical(head.code, code) and identical(head.strip, strip)
+    invariant has_words_for(code.words, notes)
+      and strip.bit_list()[..head.position] == spelled(code.words, notes)
+
+    notes.push(note)
+  }
+
+  notes
+}
+
+// The same for the backward head. This returns the notes in the order that they were written.
+pub fn play_backward(code: Code, strip: Strip) -> List<Note> fails NoCodeword {
+  claim if succeeds { is_packed(code.words, result, strip) }
+
+  var head = BackwardHead(code, strip), notes = List<Note>()
+  while head.next() is some(note) {
+    invariant identical(head.code, code) and identical(head.strip, strip)
+    invariant has_words_for(code.words, notes)
+      and strip.bit_list()[head.position..] == spelled(code.words, notes)
+
+    notes.insert(0, note)
+  }
+
+  notes
+}
+
+// ## Saved strips
+
 // Strips with the same bits are equal, and give back the same bytes, however they were made.
 pub proof fn bits_decide_everything(a: Strip, b: Strip) {
   claim if a.bit_list() == b.bit_list() { a == b and a.bytes == b.bytes }
@@ -68,93 +154,8 @@ pub fn strip_from_saved(strip: Strip) -> Strip {
   Strip.from_bytes(strip.bytes, strip.bit_count)
 }
 
-// The heads also play a strip that was saved. And wherever either head has got to, new heads can
-// carry on from there in both directions.
-pub fn carries_on(code: Code, strip: Strip, tune: [Note], played: Size, position: Size) -> Bool {
-  require played <= tune.size, position <= strip.bit_count
-  claim if holds(code, strip, tune) and position == position_after(code, tune, played) {
-    succeeds and result
-  }
-
-  plays_the_rest(ForwardHead.at(code, strip, position), tune, played)
-    and plays_the_start_in_reverse(BackwardHead.at(code, strip, position), tune, played)
-}
-
-fn plays_the_rest(start: ForwardHead, tune: [Note], played: Size) -> Bool {
-  require played <= tune.size
-  spec is_ready = holds(start.code, start.strip, tune)
-    and start.position == position_after(start.code, tune, played)
-  claim if is_ready { succeeds and result }
-
-  var head = start
-  for index in played..tune.size {
-    invariant if is_ready { head.position == position_after(start.code, tune, index) }
-
-    proof word_is_in_place(start.code, start.strip, tune, index)
-    if head.next() != tune[index] { return false }
-  }
-
-  head.next() is none
-}
-
-fn plays_the_start_in_reverse(start: BackwardHead, tune: [Note], played: Size) -> Bool {
-  require played <= tune.size
-  spec is_ready = holds(start.code, start.strip, tune)
-    and start.position == position_after(start.code, tune, played)
-  claim if is_ready { succeeds and result }
-
-  var head = start
-  for index in reverse 0..played {
-    invariant if is_ready { head.position == position_after(start.code, tune, index) }
-
-    proof word_is_in_place(start.code, start.strip, tune, index)
-    if head.next() != tune[index] { return false }
-  }
-
-  head.next() is none
-}
-
-proof fn word_is_in_place(code: Code, strip: Strip, tune: [Note], index: Int) {
-  require 0 <= index < tune.size
-  claim if holds(code, strip, tune) {
-    code.words.get(tune[index]) is some(word)
-      and strip.spells(word, position_after(code, tune, index))
-      and position_after(code, tune, index + 1) == position_after(code, tune, index) + word.size
-  }
-}
-
-// Damage never goes unreported, unless it happens to spell another tune: if a head gets to the far
-// end of any strip at all, the strip's bits are the words of the notes that it played.
-pub fn play_forward(code: Code, strip: Strip) -> List<Note> fails NoCodeword {
-  claim if succeeds { holds(code, strip, result) }
-
-  var head = ForwardHead(code, strip), notes = List<Note>()
-  while head.next() is some(note) {
-    invariant identical(head.code, code) and identical(head.strip, strip)
-    invariant has_words_for(code.words, notes)
-      and strip.bit_list()[..head.position] == spelled(code.words, notes)
-
-    notes.push(note)
-  }
-
-  notes
-}
-
-// This returns the notes in the order that they were written.
-pub fn play_backward(code: Code, strip: Strip) -> List<Note> fails NoCodeword {
-  claim if succeeds { holds(code, strip, result) }
-
-  var head = BackwardHead(code, strip), notes = List<Note>()
-  while head.next() is some(note) {
-    invariant identical(head.code, code) and identical(head.strip, strip)
-    invariant has_words_for(code.words, notes)
-      and strip.bit_list()[head.position..] == spelled(code.words, notes)
-
-    notes.insert(0, note)
-  }
-
-  notes
-}
+// ## Boxes on any strip
+// A box `is_in_time` unless it came from a wrong bookmark.
 
 // Any box's bookmark is accepted, and gives the very same box.
 pub fn box_from_bookmark(box: MusicBox) -> MusicBox {
@@ -163,16 +164,17 @@ pub fn box_from_bookmark(box: MusicBox) -> MusicBox {
   MusicBox.at(box.code, box.strip, box.bookmark())
 }
 
+// A bookmark that's saved as bytes or as JSON reads back the same.
+pub proof fn bookmark_reads_back(bookmark: Bookmark) {
+  claim bytes.try_decode<Bookmark>(bytes.encode(bookmark)) == bookmark
+  claim json.try_decode<Bookmark>(json.encode(bookmark)) == bookmark
+}
+
 // Any box that's wound to 0 is the very same as a new one, whatever bookmark it came from.
 pub fn wind_to_start(edit box: MusicBox) {
   claim succeeds and identical(box, MusicBox(old box.code, old box.strip))
 
   box.wind(0)
-}
-
-pub proof fn bookmark_reads_back(bookmark: Bookmark) {
-  claim bytes.try_decode<Bookmark>(bytes.encode(bookmark)) == bookmark
-  claim json.try_decode<Bookmark>(json.encode(bookmark)) == bookmark
 }
 
 // Playing adds no panic, hang or allocation to those of `on_strike`, whatever box it's given.
@@ -190,6 +192,9 @@ pub proof fn time_decides_everything(a: MusicBox, b: MusicBox) {
   claim if a.time == b.time { identical(a, b) }
 }
 
+// ## Boxes on an undamaged strip
+// timeline.stet says what each voice should sound at each time, and calls a strike an onset.
+
 spec fn length(notes: [Note]) -> Int { notes.sum(note => Int(note.ticks)) }
 
 // The note that a voice plays after this many others, and when it starts.
@@ -200,6 +205,7 @@ spec fn nth_onset(tune: [Note], direction: Direction, count: Int) -> Onset {
   Onset { time: time_after(tune, direction, count), direction, note }
 }
 
+// How long a voice takes to play this many notes.
 spec fn time_after(tune: [Note], direction: Direction, count: Int) -> Int {
   require 0 <= count <= tune.size
 
@@ -208,7 +214,7 @@ spec fn time_after(tune: [Note], direction: Direction, count: Int) -> Int {
 
 // Whether the box is on an undamaged strip of this tune, and didn't come from a wrong bookmark.
 spec fn plays(box: MusicBox, tune: [Note]) -> Bool {
-  holds(box.code, box.strip, tune) and box.is_in_time()
+  is_packed(box.code.words, tune, box.strip) and box.is_in_time()
 }
 
 // Winding never fails on an undamaged strip, and the box is finished just at the tune's length.
@@ -262,7 +268,7 @@ pub fn crab_mirrors_lead(a: MusicBox, b: MusicBox, tune: [Note]) -> Bool {
 
 // However the playing of a whole tune is cut up, it gives the same list of strikes.
 pub fn play_in_pieces(code: Code, strip: Strip, tune: [Note], pieces: [Time]) {
-  spec is_tune = holds(code, strip, tune)
+  spec is_tune = is_packed(code.words, tune, strip)
   spec onsets = onsets_before(code, strip, length(tune))
   claim before give(strike, _) {
     if is_tune { onsets.get(give.calls.size) == strike.onset() }
@@ -292,7 +298,7 @@ pub proof fn each_note_is_struck_once(
   tune: [Note],
   direction: Direction,
 ) {
-  require holds(code, strip, tune)
+  require is_packed(code.words, tune, strip)
   claim onsets_of(onsets_before(code, strip, length(tune)), direction)
     == first_onsets(tune, direction, tune.size)
 
@@ -303,12 +309,15 @@ spec fn onsets_of(onsets: [Onset], direction: Direction) -> [Onset] {
   onsets.filter(onset => onset.direction == direction)
 }
 
+// The onsets of the first `count` notes that a voice plays.
 spec fn first_onsets(tune: [Note], direction: Direction, count: Int) -> [Onset] {
   require 0 <= count <= tune.size
 
   if count == 0 { return [] }
   first_onsets(tune, direction, count - 1) + [nth_onset(tune, direction, count - 1)]
 }
+
+// ## Adding notes
 
 // Whether the larger code has all of the code's words, for the same notes.
 spec fn keeps_words(larger: Code, code: Code) -> Bool {
@@ -327,7 +336,7 @@ pub fn with_notes(code: Code, notes: [Note]) -> Code {
 
 // Both heads of such a code play the same tune from an old strip.
 pub fn plays_old_strip(code: Code, strip: Strip, tune: [Note], larger: Code) -> Bool {
-  claim if holds(code, strip, tune) and keeps_words(larger, code) { succeeds and result }
+  claim if is_packed(code.words, tune, strip) and keeps_words(larger, code) { succeeds and result }
 
   proof still_holds(code, larger, strip, tune)
   plays_the_rest(ForwardHead(larger, strip), tune, 0)

@@ -1,6 +1,15 @@
-// Lemmas that tie the timeline of an undamaged strip to its tune.
+// Lemmas that tie an undamaged strip, and its timeline, to its tune.
 
 part of proved
+
+proof fn word_is_in_place(code: Code, strip: Strip, tune: [Note], index: Int) {
+  require 0 <= index < tune.size
+  claim if is_packed(code.words, tune, strip) {
+    code.words.get(tune[index]) is some(word)
+      and strip.spells(word, position_after(code, tune, index))
+      and position_after(code, tune, index + 1) == position_after(code, tune, index) + word.size
+  }
+}
 
 // Where a voice's head is after this many notes.
 spec fn head_after(code: Code, tune: [Note], direction: Direction, count: Int) -> Int {
@@ -25,7 +34,7 @@ proof fn note_is_next(code: Code, strip: Strip, tune: [Note], direction: Directi
   require 0 <= count < tune.size
 
   spec position = head_after(code, tune, direction, count)
-  claim if holds(code, strip, tune) {
+  claim if is_packed(code.words, tune, strip) {
     found_at(code, strip, direction, position) is some(found)
       and found.note == nth_onset(tune, direction, count).note
       and head_after(code, tune, direction, count + 1)
@@ -44,7 +53,7 @@ proof fn starts_in_time(code: Code, strip: Strip, tune: [Note], direction: Direc
   require 0 <= count <= tune.size
 
   spec time = time_after(tune, direction, count)
-  claim if holds(code, strip, tune) {
+  claim if is_packed(code.words, tune, strip) {
     spot_at(code, strip, direction, time)
         == Spot { position: head_after(code, tune, direction, count), ticks_passed: 0 }
       and reaches(code, strip, direction, time)
@@ -64,7 +73,7 @@ proof fn note_is_in_time(code: Code, strip: Strip, tune: [Note], direction: Dire
 
   spec onset = nth_onset(tune, direction, count)
   claim 0 <= onset.time and onset.time + onset.note.ticks <= length(tune)
-  claim if holds(code, strip, tune) {
+  claim if is_packed(code.words, tune, strip) {
     every time in onset.time..onset.time + onset.note.ticks {
       note_at(code, strip, direction, time) == onset.note
         and spot_at(code, strip, direction, time).ticks_passed == time - onset.time
@@ -80,7 +89,7 @@ proof fn note_is_in_time(code: Code, strip: Strip, tune: [Note], direction: Dire
 }
 
 proof fn ends_at_length(code: Code, strip: Strip, tune: [Note], direction: Direction) {
-  claim if holds(code, strip, tune) {
+  claim if is_packed(code.words, tune, strip) {
     reaches(code, strip, direction, length(tune))
       and note_at(code, strip, direction, length(tune)) is none
       and spot_at(code, strip, direction, length(tune)).position
@@ -111,8 +120,8 @@ proof fn mirrored(
   time: Int,
 ) {
   spec mirror = length(tune) - 1 - time
-  claim if holds(code, strip, tune)
-      and holds(other_code, other_strip, tune)
+  claim if is_packed(code.words, tune, strip)
+      and is_packed(other_code.words, tune, other_strip)
       and 0 <= time < length(tune) {
     note_at(code, strip, :backward, time) == note_at(other_code, other_strip, :forward, mirror)
   }
@@ -129,7 +138,7 @@ proof fn mirrored(
 }
 
 proof fn nothing_after_end(code: Code, strip: Strip, tune: [Note], time: Int) {
-  claim if holds(code, strip, tune) and time >= length(tune) {
+  claim if is_packed(code.words, tune, strip) and time >= length(tune) {
     onsets_before(code, strip, time) == onsets_before(code, strip, length(tune))
       and note_at(code, strip, :forward, time) is none
       and note_at(code, strip, :backward, time) is none
@@ -159,7 +168,7 @@ proof fn struck_once(
   require 0 <= count < tune.size, ticks > 0
 
   spec onset = nth_onset(tune, direction, count)
-  claim if holds(code, strip, tune) and ticks <= onset.note.ticks {
+  claim if is_packed(code.words, tune, strip) and ticks <= onset.note.ticks {
     onsets_of(onsets_before(code, strip, onset.time + ticks), direction)
       == onsets_of(onsets_before(code, strip, onset.time), direction) + [onset]
   }
@@ -171,7 +180,7 @@ proof fn struck_once(
 
 proof fn strikes_in_time(code: Code, strip: Strip, tune: [Note], direction: Direction, count: Int) {
   require 0 <= count <= tune.size
-  claim if holds(code, strip, tune) {
+  claim if is_packed(code.words, tune, strip) {
     onsets_of(onsets_before(code, strip, time_after(tune, direction, count)), direction)
       == first_onsets(tune, direction, count)
   }
@@ -199,7 +208,9 @@ proof fn same_spelling(code: Code, larger: Code, tune: [Note]) {
 }
 
 proof fn still_holds(code: Code, larger: Code, strip: Strip, tune: [Note]) {
-  claim if keeps_words(larger, code) and holds(code, strip, tune) { holds(larger, strip, tune) }
+  claim if keeps_words(larger, code) and is_packed(code.words, tune, strip) {
+    is_packed(larger.words, tune, strip)
+  }
 
   same_spelling(code, larger, tune)
 }
