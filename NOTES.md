@@ -16,7 +16,9 @@
 
 ## Other rules
 - A code depends only on the counts, and not on their order. Among notes with equal counts, the lower pitch and then the shorter note comes first in line for a word, and rests come last.
+- A code lists its words in the order that they were given, or commonest first if it was built, and then those of added notes.
+- `Codeword.parse` returns none for anything but 1 to 20 binary digits.
 - A code for a single note gives it the one-bit word 0. An empty tune has an empty code and an empty strip.
 - When a code's words are saved, in any format, each word is written as its binary digits, and each note as its `pitch` and `ticks`.
-- Where one voice meets damage, the other's note at that same time isn't struck either.
+- Where one voice meets damage, the other's note at that same time isn't struck either. A `Damage`'s position is the bit at which the stuck voice's head would fail.
 - If a box that came from a wrong bookmark can't read its way back when it's wound, it starts again from time 0 and winds forward.

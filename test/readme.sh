@@ -1,6 +1,6 @@
 #!/bin/sh
-# Runs the README's example of loading JSON in a new program that has added the package, first as
-# it's shown, and then on other spellings of its notes.
+# Runs the README's examples in a new program that has added the package. The first has to print
+# just what the README says. The one that loads JSON also runs on other spellings of its notes.
 set -e
 
 package=$(cd "$(dirname "$0")/.." && pwd)
@@ -10,12 +10,22 @@ cd "$user"
 stet new . tool empty > /dev/null
 stet add "$package" music/crabcanon > /dev/null
 
-example=$(awk '
-  /^## / { is_in_section = ($0 == "## Loading JSON") }
-  /^```/ { is_in_code = !is_in_code; next }
-  is_in_section && is_in_code
-' "$package/README.md")
-[ -n "$example" ] || { echo "the README has no example of loading JSON"; exit 1; }
+# Prints the README's block in this language, from the section with this title.
+block() {
+  awk -v title="## $1" -v fence='```'"$2" '
+    /^## / { is_in_section = ($0 == title) }
+    /^```/ { is_in_block = ($0 == fence); next }
+    is_in_section && is_in_block { print; is_found = 1 }
+    END { if (!is_found) { print "the README has no " fence " in " title > "/dev/stderr"; exit 1 } }
+  ' "$package/README.md"
+}
+
+block 'Playing a tune' stet > src/main.stet
+block 'Playing a tune' text > expected.txt
+stet run src/main.stet > printed.txt
+diff expected.txt printed.txt
+
+example=$(block 'Loading JSON' stet)
 
 # Edits the example with a sed command, and checks its exit code and all that it prints.
 expect_run() {
