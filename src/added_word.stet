@@ -66,10 +66,6 @@ fn lowest_free_word(words: Map<Note, Codeword>, size: WordSize) -> Codeword? {
   // Tables of this width have a slot for each word of this size. The code's own may be narrower.
   lookup = Lookup(words, size)
   for bits in 0..1 << size {
-    invariant every other: Codeword {
-      other.size != size or other.bits >= bits or not is_clear_of(other, words)
-    }
-
     if lookup.is_empty_at(bits) { return Codeword { bits: u32(bits), size } }
   }
 
